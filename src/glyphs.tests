@@ -1,0 +1,58 @@
+fn problem_in(rows: Str) -> (Int, Problem)? {
+  _ = parse("glyph,width,outline\n{rows}") catch e { return (e.line, e.problem) }
+  none
+}
+
+test "a list keeps its glyphs in order" {
+  expect parse("glyph,width,outline\nb,560,b-1\na,0,a-7\n").value == [
+    Glyph { name: "b", width: 560, outline: "b-1" },
+    Glyph { name: "a", width: 0, outline: "a-7" },
+  ]
+}
+
+test "line endings, quotes, blank lines and leading zeros don't make another list" {
+  expect parse("\u{feff}glyph,width,outline\r\n\r\n\"a\",0500,x")
+    == parse("glyph,width,outline\na,500,x\n")
+}
+
+test "a list may have no glyphs, but it needs its header" {
+  expect parse("glyph,width,outline\n").value.is_empty()
+  expect parse(
+    each("", "a,500,x\n", "glyph,width,outline,kerning\n", "width,glyph,outline\n")
+  ) fails InvalidList { line: 1, problem: :no_header }
+}
+
+test "a bad row is refused with its line" {
+  expect problem_in(each("a,500", "a,500,x,y")) == (2, :wrong_cell_count)
+  expect problem_in(each(",500,x", " ,500,x", "\"a\nb\",500,x")) == (2, :bad_name)
+  expect problem_in("a,{each("", "-1", "1.5", " 5", "9223372036854775808")},x") == (2, :bad_width)
+  expect problem_in(each("a,500,", "a,500,\u{1b}[2J")) == (2, :bad_outline)
+  expect problem_in("a,1,x\nb,2,y\na,1,x") == (4, :repeated_name("a"))
+  expect problem_in("a,1,x\n\"b,2,y") is some((3, :not_csv(_)))
+}
+
+table Label | text: Str {
+  plain     | "a"
+  comma     | ","
+  quote     | "\""
+  padded    | " a "
+  accented  | "é"
+  heading   | "glyph"
+}
+
+test "a printed list reads back the same" (rows: List<(Label, Width, Label)>) {
+  var glyphs = List<Glyph>()
+  for (name, width, outline) in rows {
+    if glyphs.any(glyph => glyph.name == name.text) { continue }
+    glyphs.push(Glyph { name: name.text, width, outline: outline.text })
+  }
+
+  expect parse(to_csv(Frozen.of(glyphs))).value == glyphs
+}
+
+test "a damaged list is refused, or is one that can be printed" (position: u8, byte: u8) {
+  var bytes = copy "glyph,width,outline\n\"a,\",500,x\nb,7,y\n".bytes
+  bytes[Int(position) % bytes.size] = byte
+  list = parse(bytes.utf8_lossy()) catch _ { return }
+  expect parse(to_csv(list)) == list
+}
