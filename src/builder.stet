@@ -1,0 +1,59 @@
+// The rules that each builder follows. In each round it sends one message to everyone, and when the
+// round's time is up it acts on its inbox. A missing message, or one of the wrong kind, backs no
+// list.
+//
+// Two exchanges turn the choice among lists into a yes-or-no vote (Turpin and Coan, 1984).
+import ./glyphs { GlyphList }
+import ./protocol { builder_count, BuilderId, Inbox, Message, Round }
+
+// All but one, which is the most that a builder can count on hearing from.
+const quorum = builder_count - 1
+
+// If one builder hears something from a quorum, every builder hears it from this many.
+const majority = quorum - 1
+
+pub type Builder {
+  pub readonly id: BuilderId,
+  pub readonly built: GlyphList,
+  pub readonly echo: GlyphList? = none,       // The list that a quorum said they built.
+  pub readonly candidate: GlyphList? = none,  // The list that a majority echoed.
+  pub readonly vote: Bool = false,            // Whether to publish the candidate.
+}
+
+pub fn Builder.new(id: BuilderId, built: GlyphList) -> Builder { Builder { id, built } }
+
+// Returns what this builder sends to everyone in a round.
+pub fn Builder.message(self, round: Round) -> Message? {
+  match round {
+    :builds => :build(@built)
+    :echoes => :echo(@echo)
+  }
+}
+
+pub fn Builder.end_round(edit self, inbox: Inbox) {
+  match inbox.round {
+    :builds => @echo = backed_by(quorum, inbox.messages.map(built_list))
+    :echoes => {
+      echoes = inbox.messages.map(echoed_list)
+      @candidate = backed_by(majority, echoes)
+      @vote = backed_by(quorum, echoes) is not none
+    }
+  }
+}
+
+fn built_list(message: Message?) -> GlyphList? {
+  if message is some(:build(list)) { list } else { none }
+}
+
+fn echoed_list(message: Message?) -> GlyphList? {
+  if message is some(:echo(list)) { list } else { none }
+}
+
+// Returns a list that at least `needed` senders named.
+fn backed_by(needed: Int, lists: [GlyphList?]) -> GlyphList? {
+  for list in lists {
+    if list is not none and lists.count(other => other == list) >= needed { return list }
+  }
+
+  none
+}

@@ -1,0 +1,59 @@
+import ./samples { Sample }
+
+fn good() -> GlyphList { Sample.good.list() }
+
+// Makes an inbox from one character for each sender. Here g and w are builds of the good and the
+// wider list, G and W are their echoes, 0 is an echo of no list, and a dot is silence.
+fn inbox_of(round: Round, heard: Str) -> Inbox {
+  var inbox = Inbox(round)
+  for sender in 0..builder_count {
+    message: Message = match heard[sender] {
+      'g' => :build(good())
+      'w' => :build(Sample.wider.list())
+      'G' => :echo(good())
+      'W' => :echo(Sample.wider.list())
+      '0' => :echo(none)
+      '.' => continue
+      else => panic("no such message")
+    }
+
+    inbox.receive(sender, round, message)
+  }
+
+  inbox
+}
+
+// The first builder, which built a list of its own, after it has heard one round.
+fn having_heard(round: Round, heard: Str) -> Builder {
+  var builder = Builder(0, Sample.short.list())
+  builder.end_round(inbox_of(round, heard))
+  builder
+}
+
+test "a builder begins by sending what it built" {
+  expect Builder(0, good()).message(:builds) == :build(good())
+}
+
+test "a list that four builders built is echoed, whatever this one built" {
+  expect having_heard(:builds, each("ggggg", "wgggg", "gg.gg")).message(:echoes) == :echo(good())
+}
+
+test "no list is echoed with fewer than four" {
+  expect having_heard(:builds, each("gggww", "ggg..", "gggG.", ".....")).message(:echoes)
+    == :echo(none)
+}
+
+test "four echoes make a candidate and a vote for it" {
+  builder = having_heard(:echoes, each("GGGGG", "WGGGG", "GG0GG", "GGGG."))
+  expect builder.candidate == good() and builder.vote
+}
+
+test "three echoes make a candidate, in case the others vote for it" {
+  builder = having_heard(:echoes, each("W0GGG", "GGG..", "GGGg0"))
+  expect builder.candidate == good() and not builder.vote
+}
+
+test "fewer than three echoes make no candidate" {
+  builder = having_heard(:echoes, each("GG0WW", "00000", "W0000", "....."))
+  expect builder.candidate is none and not builder.vote
+}
