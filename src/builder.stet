@@ -1,8 +1,9 @@
 // The rules that each builder follows. In each round it sends one message to everyone, and when the
 // round's time is up it acts on its inbox. A missing message, or one of the wrong kind, backs no
-// list.
+// list and counts as a vote of no.
 //
-// Two exchanges turn the choice among lists into a yes-or-no vote (Turpin and Coan, 1984).
+// Two exchanges turn the choice among lists into a yes-or-no vote (Turpin and Coan, 1984). The
+// phase king algorithm then settles that vote (Berman and Garay, 1989).
 import ./glyphs { GlyphList }
 import ./protocol { builder_count, BuilderId, Inbox, Message, Round }
 
@@ -15,9 +16,10 @@ const majority = quorum - 1
 pub type Builder {
   pub readonly id: BuilderId,
   pub readonly built: GlyphList,
-  pub readonly echo: GlyphList? = none,       // The list that a quorum said they built.
+  pub readonly echo: GlyphList? = none,  // The list that a quorum said they built.
   pub readonly candidate: GlyphList? = none,  // The list that a majority echoed.
-  pub readonly vote: Bool = false,            // Whether to publish the candidate.
+  pub readonly vote: Bool = false,  // Whether to publish the candidate.
+  pub readonly is_firm: Bool = false,  // A quorum voted this way, so the king can't overrule it.
 }
 
 pub fn Builder.new(id: BuilderId, built: GlyphList) -> Builder { Builder { id, built } }
@@ -27,6 +29,8 @@ pub fn Builder.message(self, round: Round) -> Message? {
   match round {
     :builds => :build(@built)
     :echoes => :echo(@echo)
+    :votes(_) => :vote(@vote)
+    :ruling(king) => if @id == king { :vote(@vote) } else { none }
   }
 }
 
@@ -38,8 +42,21 @@ pub fn Builder.end_round(edit self, inbox: Inbox) {
       @candidate = backed_by(majority, echoes)
       @vote = backed_by(quorum, echoes) is not none
     }
+    :votes(_) => {
+      ayes = inbox.messages.count(is_yes)
+      @vote = ayes >= majority
+      @is_firm = max(ayes, builder_count - ayes) >= quorum
+    }
+    :ruling(king) => if not @is_firm { @vote = is_yes(inbox.messages[king]) }
   }
 }
+
+// Returns the list that this builder publishes after the last round, or none if it declines.
+pub fn Builder.release(self) -> GlyphList? {
+  if @vote { @candidate } else { none }
+}
+
+fn is_yes(message: Message?) -> Bool { message is some(:vote(true)) }
 
 fn built_list(message: Message?) -> GlyphList? {
   if message is some(:build(list)) { list } else { none }

@@ -3,7 +3,8 @@ import ./samples { Sample }
 fn good() -> GlyphList { Sample.good.list() }
 
 // Makes an inbox from one character for each sender. Here g and w are builds of the good and the
-// wider list, G and W are their echoes, 0 is an echo of no list, and a dot is silence.
+// wider list, G and W are their echoes, 0 is an echo of no list, y and n are votes, and a dot is
+// silence.
 fn inbox_of(round: Round, heard: Str) -> Inbox {
   var inbox = Inbox(round)
   for sender in 0..builder_count {
@@ -13,6 +14,8 @@ fn inbox_of(round: Round, heard: Str) -> Inbox {
       'G' => :echo(good())
       'W' => :echo(Sample.wider.list())
       '0' => :echo(none)
+      'y' => :vote(true)
+      'n' => :vote(false)
       '.' => continue
       else => panic("no such message")
     }
@@ -56,4 +59,30 @@ test "three echoes make a candidate, in case the others vote for it" {
 test "fewer than three echoes make no candidate" {
   builder = having_heard(:echoes, each("GG0WW", "00000", "W0000", "....."))
   expect builder.candidate is none and not builder.vote
+}
+
+// A builder whose candidate is the good list, after the phase in which the second builder is king.
+fn after_phase(votes: Str, ruling: Str) -> Builder {
+  var builder = having_heard(:echoes, "GGG00")
+  builder.end_round(inbox_of(:votes(1), votes))
+  builder.end_round(inbox_of(:ruling(1), ruling))
+  builder
+}
+
+test "only the king rules, and it rules for the majority that it heard" {
+  expect having_heard(:votes(0), "nnyyy").message(:ruling(0)) == :vote(true)
+  expect having_heard(:votes(0), each("yynnn", "yy...")).message(:ruling(0)) == :vote(false)
+  expect having_heard(:votes(1), "yyyyy").message(:ruling(1)) is none
+}
+
+test "the king can't overrule four votes" {
+  ruling = each(".y...", ".n...", ".....")
+  expect after_phase(each("yyyyy", "ynyyy", "y.yyy"), ruling).release() == good()
+  expect after_phase(each("nnnnn", "nynnn", "nynn."), ruling).release() is none
+}
+
+test "the king settles a close vote, and nobody else does" {
+  votes = each("yyynn", "yynnn")
+  expect after_phase(votes, "nynnn").release() == good()
+  expect after_phase(votes, each("ynyyy", "y.yyy", "yGyyy")).release() is none
 }

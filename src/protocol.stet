@@ -7,12 +7,18 @@ pub const builder_count = 5
 // Builders are counted from 0 here, and from 1 wherever a person sees them.
 pub type BuilderId = Int where 0 <= it < builder_count
 
-// The rounds, in order.
-pub type Round = builds | echoes
+// There's one more king than there are liars, so at least one of them is honest.
+pub type King = BuilderId where it < 2
+
+// Each king has a phase of two rounds: everyone votes, and then the king breaks any tie.
+pub type Round = builds | echoes | votes(King) | ruling(King)
+
+pub const rounds: [Round; 6] = [:builds, :echoes, :votes(0), :ruling(0), :votes(1), :ruling(1)]
 
 pub type Message =
   | build(GlyphList)  // This is what I built.
   | echo(GlyphList?)  // I heard this list from a quorum, or no list.
+  | vote(Bool)        // Publish, or don't. From a king in its ruling, this is the tiebreaker.
 
 // What one builder heard in one round: at most one message from each builder, itself included.
 pub type Inbox { pub readonly round: Round, pub readonly messages: [Message?; builder_count] }
