@@ -1,4 +1,5 @@
 // Glyph lists for the tests to share.
+import arrays
 import ./glyphs { Glyph, GlyphList }
 
 // Each differs from `good` in one small way. There are few, so that generated builds often match.
@@ -13,4 +14,8 @@ pub fn Sample.list(self) -> GlyphList {
     :redrawn => [Glyph { ..a, outline: "a-2" }, b]
     :short => [a]
   })
+}
+
+pub fn lists_of(samples: [Sample; 5]) -> [GlyphList; 5] {
+  arrays.map(samples, sample => sample.list())
 }

@@ -1,0 +1,102 @@
+import ./samples { lists_of, Sample }
+
+fn good() -> GlyphList { Sample.good.list() }
+
+// What each honest builder publishes.
+fn releases(ended: Run) -> List<GlyphList?> {
+  ended.builders.filter(builder => ended.is_honest(builder.id)).map(builder => builder.release())
+}
+
+fn tell(
+  round: Round,
+  receivers: [BuilderId],
+  message: Message,
+  delay: Duration = 50ms,
+) -> List<Move> {
+  receivers.map(receiver => Move { round, receiver, says: :lie(message), delay })
+}
+
+test "without a liar, it takes four matching builds to publish" (samples: [Sample; 5], seed: Int) {
+  popular = samples.first_where(sample => samples.count(other => other == sample) >= 4)
+  expected = popular.map(sample => sample.list())
+  expect releases(run(lists_of(samples), none, seed)) == List.filled(5, expected)
+}
+
+test "a silent builder can't stop a release" {
+  silent = Liar { id: each(0..5), moves: [] }
+  expect releases(run([good(); 5], silent, 0)) == List.filled(4, some(good()))
+}
+
+// Three honest builders agree, so the liar, which is the first king, holds the balance.
+fn close_run(moves: List<Move>) -> Run {
+  run(lists_of([:short, :good, :good, :good, :wider]), Liar { id: 0, moves }, 0)
+}
+
+// Backs the good list so that only the last two builders vote for it.
+fn split_the_vote(delay: Duration = 50ms) -> List<Move> {
+  tell(:builds, [1, 2, 3], :build(good()), delay) + tell(:echoes, [3, 4], :echo(good()))
+}
+
+test "a lying king can tip a split vote, but only for everyone" {
+  for_it = split_the_vote()
+    + tell(:votes(0), [1, 2, 3, 4], :vote(true))
+    + tell(:ruling(0), [2, 3, 4], :vote(true))
+  expect releases(close_run(for_it)) == List.filled(4, some(good()))
+
+  against = split_the_vote() + tell(:ruling(0), [3, 4], :vote(true))
+  expect releases(close_run(against)) == [none, none, none, none]
+}
+
+test "a lie that misses its round doesn't count" {
+  rulings = tell(:ruling(0), [1, 2, 3, 4], :vote(true))
+  expect close_run(split_the_vote(99ms) + rulings).release() == good()
+  expect close_run(split_the_vote(each(100ms, 150ms, 1h)) + rulings).release() is none
+}
+
+test "a king that rules for a release can't invent one" {
+  moves = tell(:echoes, [1, 2, 3, 4], :echo(Sample.short.list()))
+    + tell(:ruling(0), [1, 2, 3, 4], :vote(true))
+  expect releases(close_run(moves)) == [none, none, none, none]
+}
+
+// What the liar tells one builder in one round. It's a message of the right kind for the round,
+// which backs either the good list and a release, or the liar's list and no release.
+type Choice = agree | oppose | truth | silence | late
+
+fn moves_for(choices: [[Choice; 5]; 6], own: GlyphList) -> List<Move> {
+  var moves = List<Move>()
+  for index, round in rounds {
+    for receiver, choice in choices[index] {
+      if choice is :silence { continue }
+      list = if choice is :oppose { own } else { good() }
+      lie: Message = match round {
+        :builds => :build(list)
+        :echoes => :echo(list)
+        :votes(_) | :ruling(_) => :vote(choice is not :oppose)
+      }
+
+      says: Statement = if choice is :truth { :truth } else { :lie(lie) }
+      moves.push(Move { round, receiver, says, delay: if choice is :late { 150ms } else { 50ms } })
+    }
+  }
+
+  moves
+}
+
+test "the rules hold against any liar" (
+  liar: BuilderId,
+  odd_ones: List<(BuilderId, Sample)>,
+  choices: [[Choice; 5]; 6],
+  seed: Int,
+) {
+  // Most builds are good, since those are the runs that a liar can sway.
+  var builds = [good(); 5]
+  for (id, sample) in odd_ones.first_items(3) { builds[id] = sample.list() }
+  ended = run(builds, Liar { id: liar, moves: moves_for(choices, builds[liar]) }, seed)
+
+  var honest = copy builds[..]
+  _ = honest.remove(liar)
+  expect releases(ended) == List.filled(4, ended.release())
+  if honest.all(list => list == honest[0]) { expect ended.release() == honest[0] }
+  if ended.release() is some(list) { expect honest.has(list) }
+}
