@@ -4,8 +4,9 @@
 //
 // Two exchanges turn the choice among lists into a yes-or-no vote (Turpin and Coan, 1984). The
 // phase king algorithm then settles that vote (Berman and Garay, 1989).
+import arrays
 import ./glyphs { GlyphList }
-import ./protocol { builder_count, BuilderId, Inbox, Message, Round }
+import ./protocol { builder_count, BuilderId, how_many, Inbox, Message, Round }
 
 // All but one, which is the most that a builder can count on hearing from.
 const quorum = builder_count - 1
@@ -35,10 +36,12 @@ pub fn Builder.message(self, round: Round) -> Message? {
 }
 
 pub fn Builder.end_round(edit self, inbox: Inbox) {
+  claim follows_rules(old self, inbox, self)
+
   match inbox.round {
-    :builds => @echo = backed_by(quorum, inbox.messages.map(built_list))
+    :builds => @echo = backed_by(quorum, arrays.map(inbox.messages, built_list))
     :echoes => {
-      echoes = inbox.messages.map(echoed_list)
+      echoes = arrays.map(inbox.messages, echoed_list)
       @candidate = backed_by(majority, echoes)
       @vote = backed_by(quorum, echoes) is not none
     }
@@ -67,10 +70,48 @@ fn echoed_list(message: Message?) -> GlyphList? {
 }
 
 // Returns a list that at least `needed` senders named.
-fn backed_by(needed: Int, lists: [GlyphList?]) -> GlyphList? {
+fn backed_by(needed: Int, lists: [GlyphList?; builder_count]) -> GlyphList? {
+  claim is_pick(result, needed, lists)
+
   for list in lists {
     if list is not none and lists.count(other => other == list) >= needed { return list }
   }
 
   none
+}
+
+// The rest of this file says what a round does to a builder, for the proof of agreement.
+
+spec fn backers(list: GlyphList?, lists: [GlyphList?; builder_count]) -> Int {
+  if list is none { 0 } else { how_many(sender => lists[sender] == list) }
+}
+
+// The pick has enough backers, and there's one whenever some list has.
+spec fn is_pick(pick: GlyphList?, needed: Int, lists: [GlyphList?; builder_count]) -> Bool {
+  if pick is none {
+    every list in lists { list is none or backers(list, lists) < needed }
+  } else {
+    backers(pick, lists) >= needed
+  }
+}
+
+pub spec fn follows_rules(before: Builder, inbox: Inbox, after: Builder) -> Bool {
+  match inbox.round {
+    :builds => after == Builder { ..before, echo: after.echo }
+      and is_pick(after.echo, 4, arrays.map(inbox.messages, built_list))
+    :echoes => {
+      echoes = arrays.map(inbox.messages, echoed_list)
+      after == Builder { ..before, candidate: after.candidate, vote: after.vote }
+        and is_pick(after.candidate, 3, echoes)
+        and after.vote == (backers(after.candidate, echoes) >= 4)
+    }
+    :votes(_) => {
+      ayes = how_many(sender => is_yes(inbox.messages[sender]))
+      after == Builder { ..before, vote: ayes >= 3, is_firm: ayes >= 4 or ayes <= 1 }
+    }
+    :ruling(king) => after == Builder {
+      ..before,
+      vote: if before.is_firm { before.vote } else { is_yes(inbox.messages[king]) },
+    }
+  }
 }

@@ -7,6 +7,11 @@ pub const builder_count = 5
 // Builders are counted from 0 here, and from 1 wherever a person sees them.
 pub type BuilderId = Int where 0 <= it < builder_count
 
+// The number of builders that pass a test.
+pub spec fn how_many(test: fn(BuilderId) -> Bool) -> Int {
+  Int(test(0)) + Int(test(1)) + Int(test(2)) + Int(test(3)) + Int(test(4))
+}
+
 // There's one more king than there are liars, so at least one of them is honest.
 pub type King = BuilderId where it < 2
 

@@ -1,0 +1,112 @@
+// Why the builders agree: what's true after each round, and a proof that the next round keeps it
+// so. All that it assumes of the network is that honest messages arrive in their round. Nothing
+// here is built into the program.
+import ./builder { Builder, follows_rules }
+import ./glyphs { GlyphList }
+import ./protocol { builder_count, BuilderId, how_many, Inbox, King, Round, rounds }
+
+// What the run starts from: each machine's build, and which machine lies.
+pub spec data Setup { builds: [GlyphList; builder_count], liar: BuilderId? }
+
+pub spec fn Setup.every_honest(self, test: fn(BuilderId) -> Bool) -> Bool {
+  every id in 0..builder_count { @liar == id or test(id) }
+}
+
+// The number of honest builders that built this list.
+pub spec fn Setup.support(self, list: GlyphList?) -> Int {
+  how_many(id => @liar != id and list == @builds[id])
+}
+
+// Four honest builders built the same list, so it has to be published.
+pub spec fn Setup.has_quorum(self) -> Bool {
+  any list in @builds { @support(list) >= 4 }
+}
+
+// Only one list can have the support of three, so all such lists are the same.
+spec fn Setup.is_none_or_popular(self, list: GlyphList?) -> Bool {
+  list is none or @support(list) >= 3
+}
+
+spec fn Setup.is_started(self, builders: [Builder; builder_count]) -> Bool {
+  every id in 0..builder_count { builders[id].built == @builds[id] }
+}
+
+spec fn Setup.is_echoed(self, builders: [Builder; builder_count]) -> Bool {
+  @every_honest(id => @is_none_or_popular(builders[id].echo))
+    and if @has_quorum() { @every_honest(id => builders[id].echo is not none) }
+}
+
+// Nobody votes yes unless everyone knows the candidate, and a quorum's list has every vote.
+spec fn Setup.is_narrowed(self, builders: [Builder; builder_count]) -> Bool {
+  @every_honest(id => @is_none_or_popular(builders[id].candidate))
+    and (@every_honest(id => builders[id].candidate is not none) or @all_vote(builders, false))
+    and if @has_quorum() { @all_vote(builders, true) }
+}
+
+spec fn Setup.all_vote(self, builders: [Builder; builder_count], vote: Bool) -> Bool {
+  @every_honest(id => builders[id].vote == vote)
+}
+
+spec fn Setup.is_settled(self, builders: [Builder; builder_count]) -> Bool {
+  @all_vote(builders, true) or @all_vote(builders, false)
+}
+
+// A firm vote is the one that an honest king will rule for, and a vote that has to stay is firm.
+spec fn Setup.is_counted(self, builders: [Builder; builder_count], king: King) -> Bool {
+  must_stay = @has_quorum()
+    or not @every_honest(id => builders[id].candidate is not none)
+    or (king == 1 and @liar != 0)
+  @every_honest(id => if builders[id].is_firm { @all_vote(builders, builders[id].vote) })
+    and if must_stay { @every_honest(id => builders[id].is_firm) }
+}
+
+// What's true once this many rounds are over.
+pub spec fn Setup.holds_after(self, done: Int, builders: [Builder; builder_count]) -> Bool {
+  (every id in 0..builder_count { builders[id].id == id }) and match done {
+    0 => @is_started(builders)
+    1 => @is_echoed(builders)
+    2 => @is_narrowed(builders)
+    3 => @is_narrowed(builders) and @is_counted(builders, 0)
+    4 => @is_narrowed(builders) and (@liar == 0 or @is_settled(builders))
+    5 => @is_narrowed(builders) and @is_counted(builders, 1)
+    else => @is_narrowed(builders) and @is_settled(builders)
+  }
+}
+
+// Everyone has exactly what each honest builder sent. The liar's place may hold anything.
+pub spec fn is_faithful(
+  inboxes: [Inbox; builder_count],
+  round: Round,
+  builders: [Builder; builder_count],
+  liar: BuilderId?,
+) -> Bool {
+  every receiver in 0..builder_count {
+    inboxes[receiver].round == round and every sender in 0..builder_count {
+      liar == sender or inboxes[receiver].messages[sender] == builders[sender].message(round)
+    }
+  }
+}
+
+pub proof fn round_makes_progress(
+  setup: Setup,
+  done: Int,
+  before: [Builder; builder_count],
+  inboxes: [Inbox; builder_count],
+  after: [Builder; builder_count],
+) {
+  require 0 <= done < rounds.size, setup.holds_after(done, before)
+  require is_faithful(inboxes, rounds[done], before, setup.liar)
+  require every id in 0..builder_count { follows_rules(before[id], inboxes[id], after[id]) }
+
+  claim setup.holds_after(done + 1, after) by { cases done }
+}
+
+pub proof fn last_round_decides(setup: Setup, builders: [Builder; builder_count], one: BuilderId) {
+  require setup.holds_after(rounds.size, builders), setup.liar != one
+
+  claim setup.every_honest(id => builders[id].release() == builders[one].release())
+  claim setup.is_none_or_popular(builders[one].release())
+  claim every list in setup.builds {
+    if setup.support(list) >= 4 { builders[one].release() == list }
+  }
+}
