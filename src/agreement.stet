@@ -1,9 +1,9 @@
 // Why the builders agree: what's true after each round, and a proof that the next round keeps it
 // so. All that it assumes of the network is that honest messages arrive in their round. Nothing
 // here is built into the program.
-import ./builder { Builder, follows_rules }
+import ./builder { Builders, follows_rules }
 import ./glyphs { GlyphList }
-import ./protocol { builder_count, BuilderId, how_many, Inbox, King, Round, rounds }
+import ./protocol { builder_count, BuilderId, how_many, Inboxes, King, Round, rounds }
 
 // What the run starts from: each machine's build, and which machine lies.
 pub spec data Setup { builds: [GlyphList; builder_count], liar: BuilderId? }
@@ -27,32 +27,32 @@ spec fn Setup.is_none_or_popular(self, list: GlyphList?) -> Bool {
   list is none or @support(list) >= 3
 }
 
-spec fn Setup.is_started(self, builders: [Builder; builder_count]) -> Bool {
+spec fn Setup.is_started(self, builders: Builders) -> Bool {
   every id in 0..builder_count { builders[id].built == @builds[id] }
 }
 
-spec fn Setup.is_echoed(self, builders: [Builder; builder_count]) -> Bool {
+spec fn Setup.is_echoed(self, builders: Builders) -> Bool {
   @every_honest(id => @is_none_or_popular(builders[id].echo))
     and if @has_quorum() { @every_honest(id => builders[id].echo is not none) }
 }
 
 // Nobody votes yes unless everyone knows the candidate, and a quorum's list has every vote.
-spec fn Setup.is_narrowed(self, builders: [Builder; builder_count]) -> Bool {
+spec fn Setup.is_narrowed(self, builders: Builders) -> Bool {
   @every_honest(id => @is_none_or_popular(builders[id].candidate))
     and (@every_honest(id => builders[id].candidate is not none) or @all_vote(builders, false))
     and if @has_quorum() { @all_vote(builders, true) }
 }
 
-spec fn Setup.all_vote(self, builders: [Builder; builder_count], vote: Bool) -> Bool {
+spec fn Setup.all_vote(self, builders: Builders, vote: Bool) -> Bool {
   @every_honest(id => builders[id].vote == vote)
 }
 
-spec fn Setup.is_settled(self, builders: [Builder; builder_count]) -> Bool {
+spec fn Setup.is_settled(self, builders: Builders) -> Bool {
   @all_vote(builders, true) or @all_vote(builders, false)
 }
 
 // A firm vote is the one that an honest king will rule for, and a vote that has to stay is firm.
-spec fn Setup.is_counted(self, builders: [Builder; builder_count], king: King) -> Bool {
+spec fn Setup.is_counted(self, builders: Builders, king: King) -> Bool {
   must_stay = @has_quorum()
     or not @every_honest(id => builders[id].candidate is not none)
     or (king == 1 and @liar != 0)
@@ -61,7 +61,7 @@ spec fn Setup.is_counted(self, builders: [Builder; builder_count], king: King) -
 }
 
 // What's true once this many rounds are over.
-pub spec fn Setup.holds_after(self, done: Int, builders: [Builder; builder_count]) -> Bool {
+pub spec fn Setup.holds_after(self, done: Int, builders: Builders) -> Bool {
   (every id in 0..builder_count { builders[id].id == id }) and match done {
     0 => @is_started(builders)
     1 => @is_echoed(builders)
@@ -75,9 +75,9 @@ pub spec fn Setup.holds_after(self, done: Int, builders: [Builder; builder_count
 
 // Everyone has exactly what each honest builder sent. The liar's place may hold anything.
 pub spec fn is_faithful(
-  inboxes: [Inbox; builder_count],
+  inboxes: Inboxes,
   round: Round,
-  builders: [Builder; builder_count],
+  builders: Builders,
   liar: BuilderId?,
 ) -> Bool {
   every receiver in 0..builder_count {
@@ -90,9 +90,9 @@ pub spec fn is_faithful(
 pub proof fn round_makes_progress(
   setup: Setup,
   done: Int,
-  before: [Builder; builder_count],
-  inboxes: [Inbox; builder_count],
-  after: [Builder; builder_count],
+  before: Builders,
+  inboxes: Inboxes,
+  after: Builders,
 ) {
   require 0 <= done < rounds.size, setup.holds_after(done, before)
   require is_faithful(inboxes, rounds[done], before, setup.liar)
@@ -101,7 +101,7 @@ pub proof fn round_makes_progress(
   claim setup.holds_after(done + 1, after) by { cases done }
 }
 
-pub proof fn last_round_decides(setup: Setup, builders: [Builder; builder_count], one: BuilderId) {
+pub proof fn last_round_decides(setup: Setup, builders: Builders, one: BuilderId) {
   require setup.holds_after(rounds.size, builders), setup.liar != one
 
   claim setup.every_honest(id => builders[id].release() == builders[one].release())

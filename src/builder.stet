@@ -23,6 +23,8 @@ pub type Builder {
   pub readonly is_firm: Bool = false,  // A quorum voted this way, so the king can't overrule it.
 }
 
+pub type Builders = [Builder; builder_count]
+
 pub fn Builder.new(id: BuilderId, built: GlyphList) -> Builder { Builder { id, built } }
 
 // Returns what this builder sends to everyone in a round.

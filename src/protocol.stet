@@ -28,6 +28,8 @@ pub type Message =
 // What one builder heard in one round: at most one message from each builder, itself included.
 pub type Inbox { pub readonly round: Round, pub readonly messages: [Message?; builder_count] }
 
+pub type Inboxes = [Inbox; builder_count]
+
 pub fn Inbox.new(round: Round) -> Inbox { Inbox { round, messages: [none; builder_count] } }
 
 // Keeps a sender's first message for this round, so a liar can't be counted twice, and what it said

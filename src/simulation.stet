@@ -1,12 +1,17 @@
 // Runs the five builders through the timed rounds, with at most one of them a liar.
+part delivery
+
 import arrays
 import random
-import ./builder { Builder }
+import ./agreement { is_faithful, last_round_decides, round_makes_progress, Setup }
+import ./builder { Builder, Builders, follows_rules }
 import ./glyphs { GlyphList }
 import ./network { Network, Packet }
-import ./protocol { builder_count, BuilderId, Inbox, Message, Round, rounds }
+import ./protocol { builder_count, BuilderId, Inbox, Inboxes, Message, Round, rounds }
 
 pub const round_length = 100ms
+
+type RoundStart = Duration where 0s <= it < round_length * rounds.size
 
 pub type Builds = [GlyphList; builder_count]
 
@@ -22,7 +27,7 @@ pub data Move { round: Round, receiver: BuilderId, says: Statement, delay: Durat
 pub data Liar { id: BuilderId, moves: List<Move> }
 
 // A finished run.
-pub type Run { pub readonly builders: [Builder; builder_count], pub readonly liar: BuilderId? }
+pub type Run { pub readonly builders: Builders, pub readonly liar: BuilderId? }
 
 pub fn Run.is_honest(self, id: BuilderId) -> Bool { @liar != id }
 
@@ -33,40 +38,116 @@ pub fn Run.release(self) -> GlyphList? {
 
 // The seed chooses how long the honest builders' messages take.
 pub fn run(builds: Builds, liar: Liar?, seed: Int) -> Run {
-  var builders = start(builds), network = Network(), rng = random.new(seed)
-  for index, round in rounds {
-    starts_at = round_length * index
-    for builder in builders {
-      packets = if liar is some(it) and it.id == builder.id {
-        liars_packets(builder, it.moves, round, starts_at)
-      } else {
-        honest_packets(builder, round, starts_at, edit rng)
-      }
+  spec setup = Setup { builds, liar: liar?.id }
+  claim result.liar == liar?.id
+  claim terminates
+  claim never panics
 
-      for packet in take packets { network.send(packet) }
-    }
+  // The honest builders all publish the same list, or all decline.
+  claim setup.every_honest(id => result.builders[id].release() == result.release())
 
-    arrived = network.deliver(starts_at + round_length)
-    for edit builder in builders { builder.end_round(inbox_of(builder.id, round, arrived)) }
+  // If they all built the same list, it's published. So is any list that four of them built.
+  claim every list in builds {
+    if setup.every_honest(id => builds[id] == list) { result.release() == list }
   }
 
+  claim every list in builds {
+    if setup.support(list) >= 4 { result.release() == list }
+  }
+
+  // A release is a list that an honest builder built. In fact, at least three did.
+  claim if result.release() is some(list) {
+    any id in 0..builder_count { liar?.id != id and builds[id] == list }
+  }
+
+  claim if result.release() is some(list) { setup.support(list) >= 3 }
+
+  var builders: Builders = arrays.filled_by(id => Builder(id, builds[id]))
+  var network = Network(), rng = random.new(seed)
+  for index, round in rounds {
+    invariant setup.holds_after(index, builders)
+    invariant every packet in network.in_flight { liar?.id == packet.sender }
+
+    inboxes = exchange(builders, liar, round, round_length * index, edit network, edit rng)
+    spec before = builders
+    end_round(edit builders, inboxes)
+    proof round_makes_progress(setup, index, before, inboxes, builders)
+  }
+
+  proof last_round_decides(setup, builders, if liar?.id != 0 { 0 } else { 1 })
   Run { builders, liar: liar?.id }
 }
 
-fn start(builds: Builds) -> [Builder; builder_count] {
-  arrays.filled_by(id => Builder(id, builds[id]))
+// Sends a round's messages, and returns what each builder has heard when its time is up.
+fn exchange(
+  builders: Builders,
+  liar: Liar?,
+  round: Round,
+  starts_at: RoundStart,
+  edit network: Network,
+  edit rng: random.Rng,
+) -> Inboxes {
+  proved require every id in 0..builder_count { builders[id].id == id }
+  proved require every packet in network.in_flight { liar?.id == packet.sender }
+  claim every packet in network.in_flight { liar?.id == packet.sender }
+  claim is_faithful(result, round, builders, liar?.id)
+
+  network.send(packets_sent(builders, liar, round, starts_at, edit rng))
+  arrived = network.deliver(starts_at + round_length)
+  prove has_honest_packets(arrived, builders, liar?.id, round, starts_at)
+  inboxes = sort_into_inboxes(arrived, round)
+  proof inboxes_are_faithful(inboxes, arrived, builders, liar?.id, round, starts_at)
+  inboxes
 }
 
-// The algorithm relies on an honest builder's message arriving within its round.
+fn packets_sent(
+  builders: Builders,
+  liar: Liar?,
+  round: Round,
+  starts_at: RoundStart,
+  edit rng: random.Rng,
+) -> List<Packet> {
+  proved require every id in 0..builder_count { builders[id].id == id }
+  claim has_honest_packets(result, builders, liar?.id, round, starts_at)
+
+  var packets = List<Packet>()
+  for at, builder in builders {
+    invariant every packet in packets {
+      liar?.id == packet.sender
+        or is_honest_packet(packet, builders[packet.sender], round, starts_at)
+    }
+
+    invariant every id in 0..at {
+      liar?.id == id or reaches_everyone(packets, builders[id], round)
+    }
+
+    if liar is some(it) and it.id == builder.id {
+      packets.append(liars_packets(builder, it.moves, round, starts_at))
+    } else {
+      packets.append(honest_packets(builder, round, starts_at, edit rng))
+    }
+  }
+
+  packets
+}
+
 fn honest_packets(
   sender: Builder,
   round: Round,
-  starts_at: Duration,
+  starts_at: RoundStart,
   edit rng: random.Rng,
 ) -> List<Packet> {
+  claim every packet in result { is_honest_packet(packet, sender, round, starts_at) }
+  claim reaches_everyone(result, sender, round)
+
   message = sender.message(round) else return []
   var packets = List<Packet>()
   for receiver in 0..builder_count {
+    invariant packets.size == receiver
+    invariant every at, packet in packets {
+      packet.receiver == at and is_honest_packet(packet, sender, round, starts_at)
+    }
+
     arrives_at = starts_at + 1ms * rng.between(1, round_length.ms() - 1)
     packets.push(Packet { sender: sender.id, receiver, round, message, arrives_at })
   }
@@ -74,7 +155,14 @@ fn honest_packets(
   packets
 }
 
-fn liars_packets(liar: Builder, moves: [Move], round: Round, starts_at: Duration) -> List<Packet> {
+fn liars_packets(
+  liar: Builder,
+  moves: [Move],
+  round: Round,
+  starts_at: RoundStart,
+) -> List<Packet> {
+  claim every packet in result { packet.sender == liar.id }
+
   var packets = List<Packet>()
   for move in moves {
     if move.round != round { continue }
@@ -90,11 +178,23 @@ fn liars_packets(liar: Builder, moves: [Move], round: Round, starts_at: Duration
   packets
 }
 
-fn inbox_of(receiver: BuilderId, round: Round, arrived: [Packet]) -> Inbox {
-  var inbox = Inbox(round)
-  for packet in arrived {
-    if packet.receiver == receiver { inbox.receive(packet.sender, packet.round, packet.message) }
+fn sort_into_inboxes(arrived: [Packet], round: Round) -> Inboxes {
+  claim are_sorted_from(result, arrived, round)
+
+  var inboxes = [Inbox(round); builder_count]
+  for at, packet in arrived {
+    invariant are_sorted_from(inboxes, arrived[..at], round)
+
+    inboxes[packet.receiver].receive(packet.sender, packet.round, packet.message)
   }
 
-  inbox
+  inboxes
+}
+
+fn end_round(edit builders: Builders, inboxes: Inboxes) {
+  claim every id in 0..builder_count {
+    follows_rules((old builders)[id], inboxes[id], builders[id])
+  }
+
+  for id, inbox in inboxes { builders[id].end_round(inbox) }
 }
