@@ -1,13 +1,30 @@
-// The command: it reads a build and prints its glyph list.
+// The command: it reads five builds, simulates the builders' vote and prints how it ended.
+import arrays
 import cli
 import io
 import system
 import ./glyphs { GlyphList }
+import ./protocol { builder_count }
+import ./report
+import ./simulation { Builds, Liar }
 
-// Checks a build's glyph list, and prints it.
-data Options { build: cli.File }
+type BuildFiles = List<cli.File>
+  where it.size == builder_count, "expected five files, one for each builder"
 
-Options is cli.Cli { build as "BUILD" }
+type BuilderNumber = Int where 1 <= it <= builder_count
+
+// As a plain option, a second liar would silently replace the first.
+type Liars = List<BuilderNumber> where it.size <= 1, "five builders can outvote only one liar"
+
+// Has five builders vote on their glyph lists. Prints the release, or else the glyphs that differed
+// and exits with 1.
+data Options {
+  builds: BuildFiles,  // one CSV file for each builder, with the columns glyph,width,outline
+  liars: Liars,        // the builder that misbehaves
+  seed: Int = 0,       // chooses the delays
+}
+
+Options is cli.Cli { builds as "BUILD", liars as "--liar N", seed as "--seed N" }
 
 // The ways that a run can fail. Each one holds the message for the user.
 type Failure = bad_input(Text) | write_failed(Text)
@@ -19,24 +36,34 @@ fn read_build(file: cli.File) -> GlyphList {
   }
 }
 
+fn read_builds(files: BuildFiles) -> Builds { arrays.filled_by(id => read_build(files[id])) }
+
 fn print(text: Str) {
   io.with_stdout(add => add(text)) catch e {
     fail Failure.write_failed("the output is incomplete: {e.text()}")
   }
 }
 
-fn report_error(exit_code: u8, message: Str) -> u8 {
+// Returns the exit code.
+fn hold_vote(options: Options) -> u8 {
+  builds = read_builds(options.builds)
+  liar = options.liars.first().map(number => Liar { id: number - 1, moves: [] })
+  run = simulation.run(builds, liar, options.seed)
+  print(report.outcome(run))
+  exit_with(if run.release() is none { 1 } else { 0 }, report.verdict(run))
+}
+
+// Prints the message on standard error, and returns the code.
+fn exit_with(exit_code: u8, message: Str) -> u8 {
   io.report(exit_code, "fontvote: {system.unquoted_line(message)}")
 }
 
 fn main() -> u8 {
   options = cli.read<Options>("fontvote") catch e { return cli.report(e) }
-  print(glyphs.to_csv(read_build(options.build))) catch failure {
-    return match failure {
-      :bad_input(message) => report_error(2, message)
-      :write_failed(message) => report_error(3, message)
+  hold_vote(options) catch failure {
+    match failure {
+      :bad_input(message) => exit_with(2, message)
+      :write_failed(message) => exit_with(3, message)
     }
   }
-
-  0
 }

@@ -1,22 +1,108 @@
 // These tests run the real main on a simulated machine.
-import server/scenarios { CommandResult, run_command }
+import server/scenarios { CommandResult, run_command, start_command }
 
 const good = "glyph,width,outline\nA,640,a-1\nB,600,b-1\n"
 
 fn with_builds(scene: fn()) {
-  files = [("good", good), ("broken", "glyph,width,outline\nA,wide,a-1\n")]
+  files = [
+    ("good", good),
+    ("wider", "glyph,width,outline\nA,640,a-1\nB,1000,b-1\n"),
+    ("odd", "glyph,width,outline\nA,640,a-2\nB,600,b-1\nC,610,c-1\n"),
+    ("swapped", "glyph,width,outline\nB,600,b-1\nA,640,a-1\n"),
+    ("empty", "glyph,width,outline\n"),
+    ("broken", "glyph,width,outline\nA,wide,a-1\n"),
+  ]
+
   scenarios.run(main, autostart: false, files: files.map(x => (x.0, x.1.bytes)), scene)
 }
 
-test "a list is printed" with scenarios {
-  with_builds(() => { expect run_command("good") == CommandResult { stdout: good } })
+test "five matching builds are published" with scenarios {
+  with_builds(() => {
+    expect run_command("good good good good good") == CommandResult {
+      stdout: good,
+      stderr: "fontvote: builders 1, 2, 3, 4, 5 published 2 glyphs\n",
+    }
+
+    expect run_command("empty empty empty empty empty") == CommandResult {
+      stdout: "glyph,width,outline\n",
+      stderr: "fontvote: builders 1, 2, 3, 4, 5 published 0 glyphs\n",
+    }
+  })
+}
+
+test "an outvoted builder publishes the others' list, and is named" with scenarios {
+  with_builds(() => {
+    expect run_command("odd good good good good") == CommandResult {
+      stdout: good,
+      stderr: "fontvote: builders 1, 2, 3, 4, 5 published 2 glyphs; builder 1 built another list\n",
+    }
+  })
+}
+
+test "without a release, the glyphs that differed are printed" with scenarios {
+  expected = """
+    glyph  builders      width  outline
+    A      1, 2, 3, 5      640  a-1
+    A      4               640  a-2
+    B      1, 3, 4, 5      600  b-1
+    B      2              1000  b-1
+    C      1, 2, 3, 5  missing
+    C      4               610  c-1
+
+    """
+  with_builds(() => {
+    expect run_command("good wider good odd good") == CommandResult {
+      exit_code: 1,
+      stdout: expected,
+      stderr: "fontvote: builders 1, 2, 3, 4, 5 declined to publish\n",
+    }
+  })
+}
+
+test "a difference in order is reported, and the liar's build isn't" with scenarios {
+  expected = """
+    The glyphs' order differs, starting where
+      A is next for builders 1, 3, 4
+      B is next for builder 5
+
+    """
+  with_builds(() => {
+    expect run_command("good odd good good swapped --liar 2") == CommandResult {
+      exit_code: 1,
+      stdout: expected,
+      stderr: "fontvote: builders 1, 3, 4, 5 declined to publish\n",
+    }
+  })
+}
+
+test "a wrong command line is refused" with scenarios {
+  arguments = each(
+    "",
+    "good good good good",
+    "good good good good good good",
+    "good good good good good --liar 0",
+    "good good good good good --liar 6",
+    "good good good good good --liar 1 --liar 2",
+  )
+
+  with_builds(() => {
+    expect run_command(arguments) is CommandResult { exit_code: 2, stdout: "", .. }
+  })
+}
+
+test "a reader that goes away ends the tool with 141" with scenarios {
+  with_builds(() => {
+    process = start_command("good good good good good")
+    process.close_output()
+    expect process.wait_for_exit(1m) == 141
+  })
 }
 
 test "a build that can't be read stops the run" with scenarios {
   with_builds(() => {
-    expect run_command("missing")
+    expect run_command("good good good good missing")
       == CommandResult { exit_code: 2, stderr: "fontvote: missing: no such file or folder\n" }
-    expect run_command("broken") == CommandResult {
+    expect run_command("good broken good good good") == CommandResult {
       exit_code: 2,
       stderr: "fontvote: broken: line 2: a width has to be a whole number from 0 to 9223372036854775807\n",
     }

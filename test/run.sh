@@ -18,13 +18,23 @@ expect_text() {
   grep -qF -- "$2" "$1" || { echo "expected '$2' in $1, but got: $(cat "$1")"; exit 1; }
 }
 
-printf 'glyph,width,outline\nA,640,a-1\n' > in
-printf 'glyph,width,outline\nA,640,a-1\n' > expected
-expect_exit 0 "$PROGRAM" in
-diff expected out
+printf 'glyph,width,outline\nA,640,a-1\n' > good
+printf 'glyph,width,outline\nA,641,a-1\n' > wider
 
-expect_exit 2 "$PROGRAM" missing
+expect_exit 0 "$PROGRAM" wider good good good good --liar 1
+diff good out
+
+expect_exit 1 "$PROGRAM" good good good wider wider
+expect_text out 'A      4, 5        641  a-1'
+
+expect_exit 2 "$PROGRAM" good good good good missing
 expect_text err 'no such file or folder'
+
+# A release that couldn't be written mustn't look like a success.
+if [ -w /dev/full ]; then
+  expect_exit 3 sh -c '"$PROGRAM" good good good good good > /dev/full'
+  expect_text err 'the output is incomplete'
+fi
 
 expect_exit 0 "$PROGRAM" --help
 expect_text out usage

@@ -1,0 +1,59 @@
+// Words the outcome of a run for the person who started it.
+import unicode
+import ./differences { Build, Difference }
+import ./glyphs
+import ./protocol { BuilderId }
+import ./simulation { Run }
+
+// Returns the release as CSV, or else the glyphs that the honest builders built differently.
+pub fn outcome(run: Run) -> Text {
+  if run.release() is some(list) { return glyphs.to_csv(list) }
+
+  found = differences.between(honest_builds(run))
+  var text = if found.glyphs.is_empty() { "" } else { table_of(found.glyphs) }
+  if not found.order.is_empty() {
+    text.add("The glyphs' order differs, starting where\n")
+    for branch in found.order {
+      text.add("  {branch.name} is next for {named(branch.builders)}\n")
+    }
+  }
+
+  text
+}
+
+// Returns one line that says who published or declined, and who was outvoted.
+pub fn verdict(run: Run) -> Text {
+  builds = honest_builds(run)
+  everyone = named(builds.map(build => build.builder))
+  list = run.release() else return "{everyone} declined to publish"
+  published = "{everyone} published {list.value.size.with_noun("glyph", "glyphs")}"
+  outvoted = builds.filter(build => build.list != list).map(build => build.builder)
+  if outvoted.is_empty() { published } else { "{published}; {named(outvoted)} built another list" }
+}
+
+fn honest_builds(run: Run) -> List<Build> {
+  honest = run.builders.filter(builder => run.is_honest(builder.id))
+  honest.map(builder => Build { builder: builder.id, list: builder.built })
+}
+
+fn table_of(found: [Difference]) -> Text {
+  var rows: List<List<Text>> = [["glyph", "builders", "width", "outline"]]
+  for difference in found {
+    for version in difference.versions {
+      built: List<Text> = match version.glyph {
+        some(glyph) => ["{glyph.width}", glyph.outline]
+        none => ["missing"]
+      }
+
+      rows.push([difference.name, numbers(version.builders)] + built)
+    }
+  }
+
+  unicode.format_table(rows, [:left, :left, :right])
+}
+
+fn numbers(builders: [BuilderId]) -> Text { builders.map(id => "{id + 1}").join(", ") }
+
+fn named(builders: [BuilderId]) -> Text {
+  "{if builders.size == 1 { "builder" } else { "builders" }} {numbers(builders)}"
+}
