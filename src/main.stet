@@ -13,18 +13,15 @@ type BuildFiles = List<cli.File>
 
 type BuilderNumber = Int where 1 <= it <= builder_count
 
-// As a plain option, a second liar would silently replace the first.
-type Liars = List<BuilderNumber> where it.size <= 1, "five builders can outvote only one liar"
-
 // Has five builders vote on their glyph lists. Prints the release, or else the glyphs that differed
 // and exits with 1.
 data Options {
-  builds: BuildFiles,  // one CSV file for each builder, with the columns glyph,width,outline
-  liars: Liars,        // the builder that misbehaves
-  seed: Int = 0,       // chooses the delays
+  builds: BuildFiles,    // one CSV file for each builder, with the columns glyph,width,outline
+  liar: BuilderNumber?,  // the builder that misbehaves
+  seed: Int = 0,         // chooses the delays
 }
 
-Options is cli.Cli { builds as "BUILD", liars as "--liar N", seed as "--seed N" }
+Options is cli.Cli { builds as "BUILD", liar as "--liar N", seed as "--seed N" }
 
 // The ways that a run can fail. Each one holds the message for the user.
 type Failure = bad_input(Text) | write_failed(Text)
@@ -47,7 +44,7 @@ fn print(text: Str) {
 // Returns the exit code.
 fn hold_vote(options: Options) -> u8 {
   builds = read_builds(options.builds)
-  liar = options.liars.first().map(number => Liar { id: number - 1, moves: [] })
+  liar = options.liar.map(number => Liar { id: number - 1, moves: [] })
   run = simulation.run(builds, liar, options.seed)
   print(report.outcome(run))
   exit_with(if run.release() is none { 1 } else { 0 }, report.verdict(run))
@@ -59,7 +56,8 @@ fn exit_with(exit_code: u8, message: Str) -> u8 {
 }
 
 fn main() -> u8 {
-  options = cli.read<Options>("fontvote") catch e { return cli.report(e) }
+  // Otherwise a second --liar would silently replace the first.
+  options = cli.read<Options>("fontvote", reject_repeats: true) catch e { return cli.report(e) }
   hold_vote(options) catch failure {
     match failure {
       :bad_input(message) => exit_with(2, message)
