@@ -6,7 +6,8 @@ import system
 import ./glyphs { GlyphList }
 import ./protocol { builder_count }
 import ./report
-import ./simulation { Builds, Liar }
+import ./simulation { Builds }
+import ./tactics { Tactic }
 
 type BuildFiles = List<cli.File>
   where it.size == builder_count, "expected five files, one for each builder"
@@ -18,10 +19,13 @@ type BuilderNumber = Int where 1 <= it <= builder_count
 data Options {
   builds: BuildFiles,    // one CSV file for each builder, with the columns glyph,width,outline
   liar: BuilderNumber?,  // the builder that misbehaves
-  seed: Int = 0,         // chooses the delays
-}
+  tactic: Tactic?,       // how it misbehaves, which is split by default
+  seed: Int = 0,         // chooses the delays, and the liar's moves
+} where tactic is none or liar is not none, "--tactic needs a --liar"
 
-Options is cli.Cli { builds as "BUILD", liar as "--liar N", seed as "--seed N" }
+Options is cli.Cli {
+  builds as "BUILD", liar as "--liar N", tactic as "--tactic", seed as "--seed N"
+}
 
 // The ways that a run can fail. Each one holds the message for the user.
 type Failure = bad_input(Text) | write_failed(Text)
@@ -44,7 +48,8 @@ fn print(text: Str) {
 // Returns the exit code.
 fn hold_vote(options: Options) -> u8 {
   builds = read_builds(options.builds)
-  liar = options.liar.map(number => Liar { id: number - 1, moves: [] })
+  tactic = options.tactic else :split
+  liar = options.liar.map(number => tactics.liar(number - 1, tactic, builds, options.seed))
   run = simulation.run(builds, liar, options.seed)
   print(report.outcome(run))
   exit_with(if run.release() is none { 1 } else { 0 }, report.verdict(run))

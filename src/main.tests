@@ -39,6 +39,16 @@ test "an outvoted builder publishes the others' list, and is named" with scenari
   })
 }
 
+test "a liar can't replace the honest builders' list" with scenarios {
+  tactic = each(Tactic.all)
+  with_builds(() => {
+    expect run_command("odd good good good good --liar 1 --tactic {tactic.name}") == CommandResult {
+      stdout: good,
+      stderr: "fontvote: builders 2, 3, 4, 5 published 2 glyphs\n",
+    }
+  })
+}
+
 test "without a release, the glyphs that differed are printed" with scenarios {
   expected = """
     glyph  builders      width  outline
@@ -67,7 +77,7 @@ test "a difference in order is reported, and the liar's build isn't" with scenar
 
     """
   with_builds(() => {
-    expect run_command("good odd good good swapped --liar 2") == CommandResult {
+    expect run_command("good odd good good swapped --liar 2 --tactic silent") == CommandResult {
       exit_code: 1,
       stdout: expected,
       stderr: "fontvote: builders 1, 3, 4, 5 declined to publish\n",
@@ -83,6 +93,8 @@ test "a wrong command line is refused" with scenarios {
     "good good good good good --liar 0",
     "good good good good good --liar 6",
     "good good good good good --liar 1 --liar 2",
+    "good good good good good --tactic forge",
+    "good good good good good --liar 1 --tactic bribe",
   )
 
   with_builds(() => {
