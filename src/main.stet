@@ -8,6 +8,7 @@ import ./protocol { builder_count }
 import ./report
 import ./simulation { Builds }
 import ./tactics { Tactic }
+import ./trace
 
 type BuildFiles = List<cli.File>
   where it.size == builder_count, "expected five files, one for each builder"
@@ -21,6 +22,7 @@ data Options {
   liar: BuilderNumber?,  // the builder that misbehaves
   tactic: Tactic?,       // how it misbehaves, which is split by default
   seed: Int = 0,         // chooses the delays, and the liar's moves
+  trace: Bool,           // show each round on standard error
 } where tactic is none or liar is not none, "--tactic needs a --liar"
 
 Options is cli.Cli {
@@ -51,6 +53,7 @@ fn hold_vote(options: Options) -> u8 {
   tactic = options.tactic else :split
   liar = options.liar.map(number => tactics.liar(number - 1, tactic, builds, options.seed))
   run = simulation.run(builds, liar, options.seed)
+  if options.trace { io.print_error(trace.of(run)) }
   print(report.outcome(run))
   exit_with(if run.release() is none { 1 } else { 0 }, report.verdict(run))
 }

@@ -85,6 +85,14 @@ test "a difference in order is reported, and the liar's build isn't" with scenar
   })
 }
 
+test "a trace leaves the release alone" with scenarios {
+  with_builds(() => {
+    result = run_command("good good good good good --trace")
+    expect result is CommandResult { exit_code: 0, .. } and result.stdout == good
+    expect result.stderr.contains("round 6, until 600ms: builder 2 is king, and rules\n")
+  })
+}
+
 test "a wrong command line is refused" with scenarios {
   arguments = each(
     "",

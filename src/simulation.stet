@@ -26,8 +26,15 @@ pub data Move { round: Round, receiver: BuilderId, says: Statement, delay: Durat
 // list of moves does.
 pub data Liar { id: BuilderId, moves: List<Move> }
 
+// How things stood at the end of a round. The overdue packets were sent in it, and hadn't arrived.
+pub data RoundRecord { round: Round, inboxes: Inboxes, builders: Builders, overdue: List<Packet> }
+
 // A finished run.
-pub type Run { pub readonly builders: Builders, pub readonly liar: BuilderId? }
+pub type Run {
+  pub readonly builders: Builders,
+  pub readonly liar: BuilderId?,
+  pub readonly history: List<RoundRecord>,
+}
 
 pub fn Run.is_honest(self, id: BuilderId) -> Bool { @liar != id }
 
@@ -40,6 +47,9 @@ pub fn Run.release(self) -> GlyphList? {
 pub fn run(builds: Builds, liar: Liar?, seed: Int) -> Run {
   spec setup = Setup { builds, liar: liar?.id }
   claim result.liar == liar?.id
+
+  // The liar can't crash a run, or make it longer.
+  claim result.history.size == 6
   claim terminates
   claim never panics
 
@@ -63,7 +73,7 @@ pub fn run(builds: Builds, liar: Liar?, seed: Int) -> Run {
   claim if result.release() is some(list) { setup.support(list) >= 3 }
 
   var builders: Builders = arrays.filled_by(id => Builder(id, builds[id]))
-  var network = Network(), rng = random.new(seed)
+  var network = Network(), rng = random.new(seed), history = List<RoundRecord>()
   for index, round in rounds {
     invariant setup.holds_after(index, builders)
     invariant every packet in network.in_flight { liar?.id == packet.sender }
@@ -72,10 +82,13 @@ pub fn run(builds: Builds, liar: Liar?, seed: Int) -> Run {
     spec before = builders
     end_round(edit builders, inboxes)
     proof round_makes_progress(setup, index, before, inboxes, builders)
+
+    overdue = network.in_flight.filter(packet => packet.round == round)
+    history.push(RoundRecord { round, inboxes, builders, overdue })
   }
 
   proof last_round_decides(setup, builders, if liar?.id != 0 { 0 } else { 1 })
-  Run { builders, liar: liar?.id }
+  Run { builders, liar: liar?.id, history }
 }
 
 // Sends a round's messages, and returns what each builder has heard when its time is up.

@@ -1,0 +1,8 @@
+glyph,width,outline
+Regular/space,250,blank
+Regular/A,640,9f2c41
+Regular/g,530,77b0de
+Regular/ampersand,710,c01a55
+Bold/space,260,blank
+Bold/A,690,4e81f3
+Bold/g,570,5a1f88
