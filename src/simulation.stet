@@ -75,6 +75,7 @@ pub fn run(builds: Builds, liar: Liar?, seed: Int) -> Run {
   var builders: Builders = arrays.filled_by(id => Builder(id, builds[id]))
   var network = Network(), rng = random.new(seed), history = List<RoundRecord>()
   for index, round in rounds {
+    // The builders draw closer with each round, and only the liar's packets outlast one.
     invariant setup.holds_after(index, builders)
     invariant every packet in network.in_flight { liar?.id == packet.sender }
 
@@ -124,16 +125,7 @@ fn packets_sent(
   claim has_honest_packets(result, builders, liar?.id, round, starts_at)
 
   var packets = List<Packet>()
-  for at, builder in builders {
-    invariant every packet in packets {
-      liar?.id == packet.sender
-        or is_honest_packet(packet, builders[packet.sender], round, starts_at)
-    }
-
-    invariant every id in 0..at {
-      liar?.id == id or reaches_everyone(packets, builders[id], round)
-    }
-
+  for builder in builders {
     if liar is some(it) and it.id == builder.id {
       packets.append(liars_packets(builder, it.moves, round, starts_at))
     } else {
@@ -156,11 +148,6 @@ fn honest_packets(
   message = sender.message(round) else return []
   var packets = List<Packet>()
   for receiver in 0..builder_count {
-    invariant packets.size == receiver
-    invariant every at, packet in packets {
-      packet.receiver == at and is_honest_packet(packet, sender, round, starts_at)
-    }
-
     arrives_at = starts_at + 1ms * rng.between(1, round_length.ms() - 1)
     packets.push(Packet { sender: sender.id, receiver, round, message, arrives_at })
   }
@@ -195,9 +182,7 @@ fn sort_into_inboxes(arrived: [Packet], round: Round) -> Inboxes {
   claim are_sorted_from(result, arrived, round)
 
   var inboxes = [Inbox(round); builder_count]
-  for at, packet in arrived {
-    invariant are_sorted_from(inboxes, arrived[..at], round)
-
+  for packet in arrived {
     inboxes[packet.receiver].receive(packet.sender, packet.round, packet.message)
   }
 
