@@ -4,9 +4,8 @@
 //
 // Two exchanges turn the choice among lists into a yes-or-no vote (Turpin and Coan, 1984). The
 // phase king algorithm then settles that vote (Berman and Garay, 1989).
-import arrays
 import ./glyphs { GlyphList }
-import ./protocol { builder_count, BuilderId, how_many, Inbox, Message, Round }
+import ./protocol { builder_count, BuilderId, how_many, Inbox, Message, per_builder, Round }
 
 // All but one, which is the most that a builder can count on hearing from.
 const quorum = builder_count - 1
@@ -41,9 +40,9 @@ pub fn Builder.end_round(edit self, inbox: Inbox) {
   claim follows_rules(old self, inbox, self)
 
   match inbox.round {
-    :builds => @echo = backed_by(quorum, arrays.map(inbox.messages, built_list))
+    :builds => @echo = backed_by(quorum, built_lists(inbox))
     :echoes => {
-      echoes = arrays.map(inbox.messages, echoed_list)
+      echoes = echoed_lists(inbox)
       @candidate = backed_by(majority, echoes)
       @vote = backed_by(quorum, echoes) is not none
     }
@@ -63,16 +62,19 @@ pub fn Builder.release(self) -> GlyphList? {
 
 fn is_yes(message: Message?) -> Bool { message is some(:vote(true)) }
 
-fn built_list(message: Message?) -> GlyphList? {
-  if message is some(:build(list)) { list } else { none }
+// The list that each sender named, if any.
+type Named = [GlyphList?; builder_count]
+
+fn built_lists(inbox: Inbox) -> Named {
+  per_builder(sender => if inbox.messages[sender] is some(:build(list)) { list } else { none })
 }
 
-fn echoed_list(message: Message?) -> GlyphList? {
-  if message is some(:echo(list)) { list } else { none }
+fn echoed_lists(inbox: Inbox) -> Named {
+  per_builder(sender => if inbox.messages[sender] is some(:echo(list)) { list } else { none })
 }
 
 // Returns a list that at least `needed` senders named.
-fn backed_by(needed: Int, lists: [GlyphList?; builder_count]) -> GlyphList? {
+fn backed_by(needed: Int, lists: Named) -> GlyphList? {
   claim is_pick(result, needed, lists)
 
   for list in lists {
@@ -84,12 +86,12 @@ fn backed_by(needed: Int, lists: [GlyphList?; builder_count]) -> GlyphList? {
 
 // The rest of this file says what a round does to a builder, for the proof of agreement.
 
-spec fn backers(list: GlyphList?, lists: [GlyphList?; builder_count]) -> Int {
+spec fn backers(list: GlyphList?, lists: Named) -> Int {
   if list is none { 0 } else { how_many(sender => lists[sender] == list) }
 }
 
 // The pick has enough backers, and there's one whenever some list has.
-spec fn is_pick(pick: GlyphList?, needed: Int, lists: [GlyphList?; builder_count]) -> Bool {
+spec fn is_pick(pick: GlyphList?, needed: Int, lists: Named) -> Bool {
   if pick is none {
     every list in lists { list is none or backers(list, lists) < needed }
   } else {
@@ -99,10 +101,10 @@ spec fn is_pick(pick: GlyphList?, needed: Int, lists: [GlyphList?; builder_count
 
 pub spec fn follows_rules(before: Builder, inbox: Inbox, after: Builder) -> Bool {
   match inbox.round {
-    :builds => after == Builder { ..before, echo: after.echo }
-      and is_pick(after.echo, 4, arrays.map(inbox.messages, built_list))
+    :builds =>
+      after == Builder { ..before, echo: after.echo } and is_pick(after.echo, 4, built_lists(inbox))
     :echoes => {
-      echoes = arrays.map(inbox.messages, echoed_list)
+      echoes = echoed_lists(inbox)
       after == Builder { ..before, candidate: after.candidate, vote: after.vote }
         and is_pick(after.candidate, 3, echoes)
         and after.vote == (backers(after.candidate, echoes) >= 4)

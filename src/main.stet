@@ -1,10 +1,9 @@
 // The command: it reads five builds, simulates the builders' vote and prints how it ended.
-import arrays
 import cli
 import io
 import system
 import ./glyphs { GlyphList }
-import ./protocol { builder_count }
+import ./protocol { builder_count, per_builder }
 import ./report
 import ./simulation { Builds }
 import ./tactics { Tactic }
@@ -39,7 +38,7 @@ fn read_build(file: cli.File) -> GlyphList {
   }
 }
 
-fn read_builds(files: BuildFiles) -> Builds { arrays.filled_by(id => read_build(files[id])) }
+fn read_builds(files: BuildFiles) -> Builds { per_builder(id => read_build(files[id])) }
 
 fn print(text: Str) {
   io.with_stdout(add => add(text)) catch e {

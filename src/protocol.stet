@@ -7,6 +7,11 @@ pub const builder_count = 5
 // Builders are counted from 0 here, and from 1 wherever a person sees them.
 pub type BuilderId = Int where 0 <= it < builder_count
 
+// Returns one value for each builder.
+pub fn per_builder<T: Owned, E>(make: fn(BuilderId) -> T fails E) -> [T; builder_count] fails E {
+  [make(0), make(1), make(2), make(3), make(4)]
+}
+
 // The number of builders that pass a test.
 pub spec fn how_many(test: fn(BuilderId) -> Bool) -> Int {
   Int(test(0)) + Int(test(1)) + Int(test(2)) + Int(test(3)) + Int(test(4))

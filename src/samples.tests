@@ -1,6 +1,6 @@
 // Glyph lists for the tests to share.
-import arrays
 import ./glyphs { Glyph, GlyphList }
+import ./protocol { per_builder }
 
 // Each differs from `good` in one small way. There are few, so that generated builds often match.
 pub type Sample = good | wider | redrawn | short
@@ -16,6 +16,4 @@ pub fn Sample.list(self) -> GlyphList {
   })
 }
 
-pub fn lists_of(samples: [Sample; 5]) -> [GlyphList; 5] {
-  arrays.map(samples, sample => sample.list())
-}
+pub fn lists_of(samples: [Sample; 5]) -> [GlyphList; 5] { per_builder(id => samples[id].list()) }

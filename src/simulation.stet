@@ -1,13 +1,12 @@
 // Runs the five builders through the timed rounds, with at most one of them a liar.
 part delivery
 
-import arrays
 import random
 import ./agreement { is_faithful, last_round_decides, round_makes_progress, Setup }
 import ./builder { Builder, Builders, follows_rules }
 import ./glyphs { GlyphList }
 import ./network { Network, Packet }
-import ./protocol { builder_count, BuilderId, Inbox, Inboxes, Message, Round, rounds }
+import ./protocol { builder_count, BuilderId, Inbox, Inboxes, Message, per_builder, Round, rounds }
 
 pub const round_length = 100ms
 
@@ -72,7 +71,7 @@ pub fn run(builds: Builds, liar: Liar?, seed: Int) -> Run {
 
   claim if result.release() is some(list) { setup.support(list) >= 3 }
 
-  var builders: Builders = arrays.filled_by(id => Builder(id, builds[id]))
+  var builders = per_builder(id => Builder(id, builds[id]))
   var network = Network(), rng = random.new(seed), history = List<RoundRecord>()
   for index, round in rounds {
     // The builders draw closer with each round, and only the liar's packets outlast one.
