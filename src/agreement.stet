@@ -1,7 +1,7 @@
 // Why the builders agree: what's true after each round, and a proof that the next round keeps it
 // so. All that it assumes of the network is that honest messages arrive in their round. Nothing
 // here is built into the program.
-import ./builder { Builders, follows_rules }
+import ./builder { Builder, Builders, follows_rules }
 import ./glyphs { GlyphList }
 import ./protocol { builder_count, BuilderId, how_many, Inboxes, King, Round, rounds }
 
@@ -99,6 +99,59 @@ pub proof fn round_makes_progress(
   require every id in 0..builder_count { follows_rules(before[id], inboxes[id], after[id]) }
 
   claim setup.holds_after(done + 1, after) by { cases done }
+
+  // The two exchanges are the hard part, so they're taken one builder at a time.
+  if done == 0 {
+    prove every id in 0..builder_count { setup.is_none_or_popular(after[id].echo) } by {
+      echo_is_popular(setup, before, inboxes, id, after[id])
+    }
+  }
+
+  // A yes needs four echoes, of which three are honest, and everyone hears those three.
+  if done == 1 {
+    prove every id in 0..builder_count {
+      setup.is_none_or_popular(after[id].candidate)
+        and (if after[id].vote { setup.echo_count(before) >= 3 })
+        and (if setup.echo_count(before) >= 3 { after[id].candidate is not none })
+        and (if setup.echo_count(before) >= 4 { after[id].vote })
+    } by {
+      candidate_follows_echoes(setup, before, inboxes, id, after[id])
+    }
+  }
+}
+
+// The number of honest builders that echo a list.
+spec fn Setup.echo_count(self, builders: Builders) -> Int {
+  how_many(id => @liar != id and builders[id].echo is not none)
+}
+
+proof fn echo_is_popular(
+  setup: Setup,
+  before: Builders,
+  inboxes: Inboxes,
+  id: BuilderId,
+  after: Builder,
+) {
+  require setup.is_started(before), is_faithful(inboxes, :builds, before, setup.liar)
+  require follows_rules(before[id], inboxes[id], after)
+
+  claim setup.is_none_or_popular(after.echo)
+}
+
+proof fn candidate_follows_echoes(
+  setup: Setup,
+  before: Builders,
+  inboxes: Inboxes,
+  id: BuilderId,
+  after: Builder,
+) {
+  require setup.is_echoed(before), is_faithful(inboxes, :echoes, before, setup.liar)
+  require follows_rules(before[id], inboxes[id], after)
+
+  claim setup.is_none_or_popular(after.candidate)
+  claim if after.vote { setup.echo_count(before) >= 3 }
+  claim if setup.echo_count(before) >= 3 { after.candidate is not none }
+  claim if setup.echo_count(before) >= 4 { after.vote }
 }
 
 pub proof fn last_round_decides(setup: Setup, builders: Builders, one: BuilderId) {
