@@ -74,8 +74,10 @@ pub fn run(builds: Builds, liar: Liar?, seed: Int) -> Run {
   var builders = per_builder(id => Builder(id, builds[id]))
   var network = Network(), rng = random.new(seed), history = List<RoundRecord>()
   for index, round in rounds {
-    // The builders draw closer with each round, and only the liar's packets outlast one.
+    // The builders draw closer with each round.
     invariant setup.holds_after(index, builders)
+
+    // Only the liar's packets outlast a round.
     invariant every packet in network.in_flight { liar?.id == packet.sender }
 
     inboxes = exchange(builders, liar, round, round_length * index, edit network, edit rng)
