@@ -18,3 +18,18 @@ With five builders, of which at most one lies, drops messages or sends them late
 5. The release that's printed is the list that was agreed on, with nothing lost or changed.
 6. When there's no release, the report names every glyph that the honest builders built
    differently, and no glyph that they built alike unless it's out of order.
+
+## Other rules
+- A build has exactly the three columns, since a release would lose any other. It may have no glyphs.
+- A glyph's name is unique in its build, so a family puts the style in the name, as in `Bold/A`.
+- A width is a whole number that isn't negative. A name or an outline's label can't be blank or hold
+  control characters, and is compared byte for byte.
+- Builds are compared by their values. Line endings, quoting, blank lines and a width's leading zeros
+  don't count, and the release is printed as plain CSV with LF.
+- A file that can't be read stops the run before the vote, even if it's the liar's.
+- Where builds differ in order, only the first such place is reported, among the glyphs that all the
+  honest builds have.
+- A missing message, or one of the wrong kind, backs no list and counts as a vote of no. A message
+  that arrives exactly at the deadline is late.
+- When there's a release, any honest builder that built another list is named, but not its glyphs.
+- An option given twice is refused, and so is `--tactic` without `--liar`.

@@ -1,3 +1,78 @@
 # fontvote
 
-Five build machines agree on one font release, or on none, even if one of them lies.
+Five build machines agree on one font release, or on none, even if one of them lies or drops
+messages. `fontvote` takes each machine's list of glyphs, simulates their vote, and prints the
+release or the glyphs that differed.
+
+## Running it
+
+Build it with `stet build`, which writes tmp/main. A build is a CSV file with the header
+`glyph,width,outline`, and demo/ has three. Give one file for each builder:
+
+    $ cd demo
+    $ ../tmp/main forged.csv good.csv good.csv good.csv good.csv --liar 1 --tactic forge
+    glyph,width,outline
+    Regular/space,250,blank
+    Regular/A,640,9f2c41
+    …
+    fontvote: builders 2, 3, 4, 5 published 8 glyphs
+
+    $ ../tmp/main good.csv good.csv good.csv stale.csv stale.csv
+    glyph           builders    width  outline
+    Bold/g          1, 2, 3       575  d93a07
+    Bold/g          4, 5          570  5a1f88
+    Bold/ampersand  1, 2, 3       765  2b6c9e
+    Bold/ampersand  4, 5      missing
+    fontvote: builders 1, 2, 3, 4, 5 declined to publish
+
+The last line goes to standard error. The exit code is 0 for a release, 1 for none, 2 for a bad file
+or option, and 3 if the output couldn't be written.
+
+`--liar N` makes one builder misbehave. Its file is the list that it wants published, and `--tactic`
+says how it goes about that. `--seed N` varies the delays and the liar's choices.
+
+| Tactic | The liar |
+|-|-|
+| `split` (the default) | backs the most common list to some builders, and opposes it to the others |
+| `forge` | tells everyone to publish its own list |
+| `silent` | sends nothing |
+| `drop` | follows the rules, but loses about half of its messages |
+| `late` | follows the rules, but about half of its messages miss their round |
+| `babble` | sends messages of any kind, at any time, and sometimes two |
+
+`--trace` shows what each honest builder heard in each round. Here a lying king keeps the vote at
+two against two, until the honest king settles it:
+
+    $ ../tmp/main forged.csv good.csv good.csv good.csv stale.csv --liar 1 --trace
+
+## How they agree
+
+There are six rounds of 100 simulated milliseconds. The network delivers an honest builder's message
+within its round, and nobody can send in another's name. Only a sender's first message for a round
+counts, and only if it's on time. src/builder.stet has the rules:
+
+| Round | Who sends what | What a builder then does |
+|-|-|-|
+| 1 | Everyone sends its list. | If four sent the same list, it will echo that one. |
+| 2 | Everyone sends its echo. | A list with three echoes is its candidate. With four, it will vote yes. |
+| 3 and 5 | Everyone votes. | It takes the majority's vote, and is firm if four voted that way. |
+| 4 and 6 | The king, builder 1 and then 2, sends its vote. | Unless it's firm, it takes the king's vote. |
+
+At the end, it publishes its candidate if its vote is yes.
+
+## What's proved
+
+These are proved of the simulation itself, network included (`run` in src/simulation.stet). They
+hold for any five lists and any seed, with no liar or with one that sends anything at any time, not
+only by the tactics above.
+
+- The honest builders all publish the same list, or all decline.
+- If they all built the same list, it's published. So is any list that four honest builders built.
+- A list that no honest builder built is never published. At least three of them built the release.
+- The simulation ends after six rounds, and doesn't crash, as long as memory doesn't run out.
+
+## What's only tested
+
+Reading the files and options, printing the release unchanged, finding the glyphs that differed, the
+exit codes, the trace, and that each tactic does what the table says. The largest test has 262,140
+glyphs in each build, and a vote on those takes about a second and up to 400 MB.
