@@ -2,11 +2,12 @@
 import server/scenarios { CommandResult, run_command, start_command }
 
 const good = "glyph,width,outline\nA,640,a-1\nB,600,b-1\n"
+const wider = "glyph,width,outline\nA,640,a-1\nB,1000,b-1\n"
 
 fn with_builds(scene: fn()) {
   files = [
     ("good", good),
-    ("wider", "glyph,width,outline\nA,640,a-1\nB,1000,b-1\n"),
+    ("wider", wider),
     ("odd", "glyph,width,outline\nA,640,a-2\nB,600,b-1\nC,610,c-1\n"),
     ("swapped", "glyph,width,outline\nB,600,b-1\nA,640,a-1\n"),
     ("empty", "glyph,width,outline\n"),
@@ -90,6 +91,44 @@ test "a trace leaves the release alone" with scenarios {
     result = run_command("good good good good good --trace")
     expect result is CommandResult { exit_code: 0, .. } and result.stdout == good
     expect result.stderr.contains("round 6, until 600ms: builder 2 is king, and rules\n")
+  })
+}
+
+// Three honest builders agree here, so what the liar does shows in every round of the trace.
+fn close_vote(options: Str) -> CommandResult {
+  run_command("odd good good good wider --liar 1 --trace {options}")
+}
+
+test "the liar splits the vote unless it's given another tactic" with scenarios {
+  tactic = each(Tactic.all)
+  with_builds(() => {
+    expect (close_vote("") == close_vote("--tactic {tactic.name}")) == (tactic is :split)
+  })
+}
+
+test "the seed varies the liar's choices, if its tactic has any" with scenarios {
+  tactic = each(Tactic.all)
+  with_builds(() => {
+    votes = List.filled_by(4, seed => close_vote("--tactic {tactic.name} --seed {seed}"))
+    expect close_vote("--tactic {tactic.name}") == votes[0]
+    expect votes.all(vote => vote == votes[0]) == (tactic is :forge | :silent)
+  })
+}
+
+test "the vote that's held is the one that the options ask for" (
+  number: BuilderNumber,
+  tactic: Tactic,
+  seed: Int,
+) with scenarios {
+  with_builds(() => {
+    builds = per_builder(id => glyphs.parse(if id == 1 { wider } else { good }))
+    run = simulation.run(builds, tactics.liar(number - 1, tactic, builds, seed), seed)
+    options = "--liar {number} --tactic {tactic.name} --seed {seed} --trace"
+    expect run_command("good wider good good good {options}") == CommandResult {
+      exit_code: if run.release() is none { 1 } else { 0 },
+      stdout: report.outcome(run),
+      stderr: "{trace.of(run)}\nfontvote: {report.verdict(run)}\n",
+    }
   })
 }
 

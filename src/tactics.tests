@@ -38,3 +38,114 @@ test "the seed decides a close vote, for the tactics that use it" {
 test "a seed repeats its moves" (seed: Int, tactic: Tactic) {
   expect liar(2, tactic, lists_of(close), seed) == liar(2, tactic, lists_of(close), seed)
 }
+
+// The rest of these tests hold each tactic to its row of the table in README.md.
+
+// What each builder heard from the liar in each round of a whole run.
+fn heard_from(id: BuilderId, tactic: Tactic, builds: Builds, seed: Int) -> List<List<Message?>> {
+  ended = simulation.run(builds, liar(id, tactic, builds, seed), seed)
+  ended.history.map(record => record.inboxes.map(inbox => inbox.messages[id]))
+}
+
+test "split backs the most common list to some builders, and opposes it to the others" (
+  id: BuilderId,
+  own: Sample,
+  seed: Int,
+) {
+  // One honest builder is the odd one out, wherever it stands.
+  odd = each(0..5)
+  var samples = [Sample.good; 5]
+  samples[odd] = :wider
+  samples[id] = own
+
+  // A liar that built the most common list has no other to name.
+  yes: Message = :vote(true)
+  no: Message? = :vote(false)
+  backing: List<Message> = [:build(good()), :echo(good()), yes, yes, yes, yes]
+  opposing: List<Message?> = if own is :good {
+    [none, none, no, no, no, no]
+  } else {
+    [:build(own.list()), :echo(own.list()), no, no, no, no]
+  }
+
+  for index, heard in heard_from(id, :split, lists_of(samples), seed) {
+    var honest = copy heard
+    _ = honest.remove(id)
+    backed = honest.count(message => message == backing[index])
+    expect backed == if index == 0 { 3 } else { 2 }
+    expect honest.count(message => message == opposing[index]) == 4 - backed
+  }
+}
+
+test "forge tells everyone to publish its own list" (
+  id: BuilderId,
+  samples: [Sample; 5],
+  seed: Int,
+) {
+  own = samples[id].list()
+  yes: Message? = :vote(true)
+  said: List<Message?> = [:build(own), :echo(own), yes, yes, yes, yes]
+  expect heard_from(id, :forge, lists_of(samples), seed)
+    == said.map(message => List.filled(5, message))
+}
+
+test "silent sends nothing" (id: BuilderId, samples: [Sample; 5], seed: Int) {
+  expect liar(id, :silent, lists_of(samples), seed) == Liar { id, moves: [] }
+}
+
+// The seeds are fixed, so the shares below are the same in every run.
+const seed_count = 400
+
+// For each seed, the moves that the liar aims at one builder in one round.
+fn moves_in_slot(tactic: Tactic, round: Round, receiver: BuilderId) -> List<List<Move>> {
+  builds = lists_of([:short, :good, :good, :redrawn, :wider])
+  List.filled_by(seed_count, seed => {
+    liar(0, tactic, builds, seed).moves
+      .filter(move => { move.round == round and move.receiver == receiver })
+  })
+}
+
+fn is_about_half(part: Int, whole: Int) -> Bool { 40 * whole <= 100 * part <= 60 * whole }
+
+fn is_late(move: Move) -> Bool { move.delay >= 100ms }
+
+test "drop follows the rules, but loses each message about half of the time" {
+  slots = moves_in_slot(:drop, each(rounds), each(0..5))
+  expect slots.all(moves => moves.size <= 1)
+  expect slots.all(moves => moves.all(move => move.says is :truth and not is_late(move)))
+  expect is_about_half(slots.count(moves => moves.is_empty()), seed_count)
+}
+
+test "late follows the rules, but each message misses its round about half of the time" {
+  slots = moves_in_slot(:late, each(rounds), each(0..5))
+  expect slots.all(moves => moves.size == 1 and moves[0].says is :truth)
+  expect is_about_half(slots.count(moves => is_late(moves[0])), seed_count)
+}
+
+test "drop and late choose for each message, and not once for the whole run" {
+  for seed in 0..20 {
+    builds = lists_of(close)
+    expect 0 < liar(0, :drop, builds, seed).moves.size < 30
+    expect 0 < liar(0, :late, builds, seed).moves.count(is_late) < 30
+  }
+}
+
+test "babble sends up to two messages, at any time" {
+  slots = moves_in_slot(:babble, each(rounds), each(0..5))
+  expect Set.of(slots.map(moves => moves.size)) == Set.of([0, 1, 2])
+
+  sent = slots.flat_map(moves => moves)
+  expect is_about_half(sent.count(is_late), sent.size)
+}
+
+test "babble sends every kind of message in every round" {
+  round = each(rounds)
+  var sent = List<Move>()
+  for receiver in 0..5 {
+    for moves in moves_in_slot(:babble, round, receiver) { sent += moves }
+  }
+
+  var kinds: List<Message> = [:vote(true), :vote(false)]
+  for sample in Sample.all { kinds += [:build(sample.list()), :echo(sample.list())] }
+  expect kinds.all(message => sent.any(move => move.says == :lie(message)))
+}
