@@ -100,3 +100,43 @@ test "the rules hold against any liar" (
   if honest.all(list => list == honest[0]) { expect ended.release() == honest[0] }
   if ended.release() is some(list) { expect honest.has(list) }
 }
+
+// The proof would hold just as well if the liar's messages never arrived, so these test that they
+// do.
+
+test "a liar that tells the truth is heard as an honest builder is" (
+  liar: BuilderId,
+  samples: [Sample; 5],
+  seed: Int,
+) {
+  builds = lists_of(samples)
+  truthful = Liar { id: liar, moves: moves_for([[Choice.truth; 5]; 6], builds[liar]) }
+  expect run(builds, truthful, seed).history == run(builds, none, seed).history
+}
+
+test "a lie reaches only the builder that it's told to, in its own round" (
+  liar: BuilderId,
+  receiver: BuilderId,
+) {
+  round = each(rounds)
+  lie: Message = :echo(Sample.short.list())
+  for record in run(
+    [good(); 5],
+    Liar { id: liar, moves: tell(round, [receiver], lie) },
+    0,
+  ).history {
+    for id, inbox in record.inboxes {
+      expect inbox.messages[liar]
+        == if record.round == round and id == receiver { lie } else { none }
+    }
+  }
+}
+
+test "of two messages, the one that arrives first counts" {
+  moves = tell(:votes(0), [1, 2], :vote(true), 50ms)
+    + tell(:votes(0), [1], :vote(false), 20ms)
+    + tell(:votes(0), [2], :vote(false), 70ms)
+  inboxes = close_run(moves).history[2].inboxes
+  expect inboxes[1].messages[0] == :vote(false)
+  expect inboxes[2].messages[0] == :vote(true)
+}

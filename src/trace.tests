@@ -64,3 +64,9 @@ test "a late message is listed under its own round, and isn't heard" {
   expect text.contains("too late: ? from 1 to 2, at 130ms\n\nround 2")
   expect text.count("too late") == 1
 }
+
+test "a late message that the liar sends to itself isn't listed" {
+  move = Move { round: :builds, receiver: 0, says: :truth, delay: 130ms }
+  text = of(simulation.run(lists_of([Sample.good; 5]), Liar { id: 0, moves: [move] }, 0))
+  expect not text.contains("too late")
+}
