@@ -1,0 +1,77 @@
+import ./glyphs { Glyph, GlyphList }
+import ./protocol { per_builder }
+import ./samples { lists_of, Sample }
+import ./simulation
+import ./tactics { Tactic }
+
+// The cells of each line. Two spaces or more separate them.
+fn cells_in(text: Str) -> List<List<Text>> {
+  text.lines().map(line => {
+    line.split_text("  ").filter_map(cell => if cell == "" { none } else { copy cell.trim() })
+  })
+}
+
+test "the table says what each honest builder built, for just the glyphs that differed" (
+  samples: [Sample; 5],
+  liar: (BuilderId, Tactic)?,
+  seed: Int,
+) {
+  builds = lists_of(samples)
+  run = simulation.run(
+    builds,
+    liar.map(((id, tactic)) => tactics.liar(id, tactic, builds, seed)),
+    seed,
+  )
+  if run.release() is not none { return }
+
+  // One row for each glyph and each builder, so that neither their order nor their grouping counts.
+  var shown = List<List<Text>>()
+  for row in cells_in(outcome(run))[1..] {
+    for number in row[1].split_text(", ") { shown.push([row[0], number] + row[2..]) }
+  }
+
+  var expected = List<List<Text>>()
+  honest = List.filled_by(5, id => id).filter(id => liar?.0 != id)
+  for name in ["A", "B"] {
+    built = builds.map(list => list.value.filter(glyph => glyph.name == name).first())
+    if honest.all(id => built[id] == built[honest[0]]) { continue }
+    for id in honest {
+      expected.push(match built[id] {
+        some(glyph) => [name, "{id + 1}", "{glyph.width}", glyph.outline]
+        none => [name, "{id + 1}", "missing"]
+      })
+    }
+  }
+
+  expect shown.sorted() == expected.sorted()
+}
+
+// The report when the first three builders built one list, and the other two another.
+fn report_of(three: List<Glyph>, two: List<Glyph>) -> Text {
+  outcome(simulation.run(per_builder(id => Frozen.of(if id < 3 { three } else { two })), none, 0))
+}
+
+fn glyph(name: Str, width: Int = 1, outline: Str = "x") -> Glyph { Glyph { name, width, outline } }
+
+test "glyphs that differ and glyphs that are out of order are both reported" {
+  expect report_of([glyph("A"), glyph("B"), glyph("C")], [glyph("A", 2), glyph("C"), glyph("B")])
+    == """
+      glyph  builders  width  outline
+      A      1, 2, 3       1  x
+      A      4, 5          2  x
+      The glyphs' order differs, starting where
+        B is next for builders 1, 2, 3
+        C is next for builders 4, 5
+
+      """
+}
+
+test "the last line names the outvoted builder, unless it's the liar" {
+  builds = lists_of([:good, :good, :short, :good, :good])
+  expect verdict(simulation.run(builds, none, 0))
+    == "builders 1, 2, 3, 4, 5 published 2 glyphs; builder 3 built another list"
+  expect verdict(simulation.run(builds, tactics.liar(2, :forge, builds, 0), 0))
+    == "builders 1, 2, 4, 5 published 2 glyphs"
+  expect verdict(simulation.run(builds, tactics.liar(0, :forge, builds, 0), 0))
+    == "builders 2, 3, 4, 5 published 2 glyphs; builder 3 built another list"
+}
