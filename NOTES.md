@@ -29,6 +29,8 @@ With five builders, of which at most one lies, drops messages or sends them late
 - A file that can't be read stops the run before the vote, even if it's the liar's.
 - Where builds differ in order, only the first such place is reported, among the glyphs that all the
   honest builds have.
+- The report puts quotes around a name or a label that starts or ends with a space, or starts with a
+  quote.
 - A missing message, or one of the wrong kind, backs no list and counts as a vote of no. A message
   that arrives exactly at the deadline is late.
 - When there's a release, any honest builder that built another list is named, but not its glyphs.

@@ -14,7 +14,7 @@ pub fn outcome(run: Run) -> Text {
   if not found.order.is_empty() {
     text.add("The glyphs' order differs, starting where\n")
     for branch in found.order {
-      text.add("  {branch.name} is next for {named(branch.builders)}\n")
+      text.add("  {shown(branch.name)} is next for {named(branch.builders)}\n")
     }
   }
 
@@ -41,15 +41,25 @@ fn table_of(found: [Difference]) -> Text {
   for difference in found {
     for version in difference.versions {
       built: List<Text> = match version.glyph {
-        some(glyph) => ["{glyph.width}", glyph.outline]
+        some(glyph) => ["{glyph.width}", shown(glyph.outline)]
         none => ["missing"]
       }
 
-      rows.push([difference.name, numbers(version.builders)] + built)
+      rows.push([shown(difference.name), numbers(version.builders)] + built)
     }
   }
 
   unicode.format_table(rows, [:left, :left, :right])
+}
+
+// A space at either end would pass for the table's padding, and "A " for another glyph, A. Text
+// that starts with a quote is quoted too, so that no two are shown alike.
+fn shown(text: Text) -> Text {
+  if text.starts_with(" ") or text.ends_with(" ") or text.starts_with("\"") {
+    "\"{text}\""
+  } else {
+    text
+  }
 }
 
 fn numbers(builders: [BuilderId]) -> Text { builders.map(id => "{id + 1}").join(", ") }

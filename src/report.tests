@@ -66,6 +66,24 @@ test "glyphs that differ and glyphs that are out of order are both reported" {
       """
 }
 
+test "a space at the end of a name or a label can be seen" {
+  three = [glyph("A"), glyph("A "), glyph("\"A \""), glyph("B", outline: "x ")]
+  two = [glyph("A"), glyph("A ", 2), glyph("B")]
+  expect report_of(three, two) == """
+    glyph   builders    width  outline
+    "A "    1, 2, 3         1  x
+    "A "    4, 5            2  x
+    ""A ""  1, 2, 3         1  x
+    ""A ""  4, 5      missing
+    B       1, 2, 3         1  "x "
+    B       4, 5            1  x
+
+    """
+
+  expect report_of([glyph("A"), glyph(" A")], [glyph(" A"), glyph("A")])
+    .ends_with("  A is next for builders 1, 2, 3\n  \" A\" is next for builders 4, 5\n")
+}
+
 test "the last line names the outvoted builder, unless it's the liar" {
   builds = lists_of([:good, :good, :short, :good, :good])
   expect verdict(simulation.run(builds, none, 0))
