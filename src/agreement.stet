@@ -27,8 +27,9 @@ spec fn Setup.is_none_or_popular(self, list: GlyphList?) -> Bool {
   list is none or @support(list) >= 3
 }
 
-spec fn Setup.is_started(self, builders: Builders) -> Bool {
-  every id in 0..builder_count { builders[id].built == @builds[id] }
+// Each builder is in its own place, with its own build.
+spec fn Setup.is_kept_by(self, builders: Builders) -> Bool {
+  every id in 0..builder_count { builders[id].id == id and builders[id].built == @builds[id] }
 }
 
 spec fn Setup.is_echoed(self, builders: Builders) -> Bool {
@@ -62,8 +63,8 @@ spec fn Setup.is_counted(self, builders: Builders, king: King) -> Bool {
 
 // What's true once this many rounds are over.
 pub spec fn Setup.holds_after(self, done: Int, builders: Builders) -> Bool {
-  (every id in 0..builder_count { builders[id].id == id }) and match done {
-    0 => @is_started(builders)
+  @is_kept_by(builders) and match done {
+    0 => true
     1 => @is_echoed(builders)
     2 => @is_narrowed(builders)
     3 => @is_narrowed(builders) and @is_counted(builders, 0)
@@ -132,7 +133,7 @@ proof fn echo_is_popular(
   id: BuilderId,
   after: Builder,
 ) {
-  require setup.is_started(before), is_faithful(inboxes, :builds, before, setup.liar)
+  require setup.is_kept_by(before), is_faithful(inboxes, :builds, before, setup.liar)
   require follows_rules(before[id], inboxes[id], after)
 
   claim setup.is_none_or_popular(after.echo)

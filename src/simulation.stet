@@ -47,6 +47,11 @@ pub fn run(builds: Builds, liar: Liar?, seed: Int) -> Run {
   spec setup = Setup { builds, liar: liar?.id }
   claim result.liar == liar?.id
 
+  // Each builder still holds the build that it was given, which the report is made from.
+  claim every id in 0..builder_count {
+    result.builders[id].id == id and result.builders[id].built == builds[id]
+  }
+
   // The liar can't crash a run, or make it longer.
   claim result.history.size == 6
   claim terminates
