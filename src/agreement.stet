@@ -22,9 +22,10 @@ pub spec fn Setup.has_quorum(self) -> Bool {
   any list in @builds { @support(list) >= 4 }
 }
 
-// Only one list can have the support of three, so all such lists are the same.
+// A quorum built it, counting on the liar if there is one. Only one list can have the support of
+// three, so all such lists are the same.
 spec fn Setup.is_none_or_popular(self, list: GlyphList?) -> Bool {
-  list is none or @support(list) >= 3
+  list is none or @support(list) >= if @liar is none { 4 } else { 3 }
 }
 
 // Each builder is in its own place, with its own build.

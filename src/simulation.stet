@@ -76,6 +76,9 @@ pub fn run(builds: Builds, liar: Liar?, seed: Int) -> Run {
 
   claim if result.release() is some(list) { setup.support(list) >= 3 }
 
+  // With no liar to tip the vote, three aren't enough.
+  claim if liar is none and result.release() is some(list) { setup.support(list) >= 4 }
+
   var builders = per_builder(id => Builder(id, builds[id]))
   var network = Network(), rng = random.new(seed), history = List<RoundRecord>()
   for index, round in rounds {
