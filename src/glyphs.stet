@@ -1,5 +1,6 @@
 // A build's list of glyphs, and the CSV that it's read from and printed as.
 import csv
+import system
 
 // How far the pen moves after a glyph, in font units.
 pub type Width = Int where it >= 0
@@ -78,11 +79,77 @@ pub fn parse(text: Str) -> GlyphList {
 }
 
 pub fn to_csv(list: GlyphList) -> Text {
-  var text = ""
-  csv.add_exact_row(edit text, header, ',', :lf)
-  for glyph in list.value {
-    csv.add_exact_row(edit text, [glyph.name, "{glyph.width}", glyph.outline], ',', :lf)
+  claim is_csv_of(result, list)
+
+  var writer = csv.Writer.for_programs(',', line_ending: :lf)
+  writer.write_row(header)
+  proof row_is_written(writer, "", [], header)
+  spec var rows: List<List<Text>> = [header]
+  for at, glyph in list.value {
+    // The rows so far are the header and the glyphs that are done.
+    invariant has_written(writer, rows) and rows.size == at + 1 and rows[0] == header
+    invariant every done in 0..at { are_cells_of(rows[done + 1], list.value[done]) }
+
+    row: List<Text> = [glyph.name, "{glyph.width}", glyph.outline]
+    proof int_reads_back(glyph.width, 0)
+    spec before = writer.pending_text()
+    writer.write_row(row)
+    proof row_is_written(writer, before, rows, row)
+    spec rows = rows + [row]
   }
 
-  text
+  proof csv.written_table_reads_back(writer.pending_text(), rows, ',', false)
+  writer.take_text()
+}
+
+// The text is valid CSV that has the header, and then just this list's glyphs, in order. It's
+// judged by the csv library's definition of the format, and not by any code here.
+pub spec fn is_csv_of(text: [u8], list: GlyphList) -> Bool {
+  body = csv.without_bom(text, true)
+  table = csv.table_of(body, ',')
+  csv.is_table(body, ',', system.no_limit)
+    and table.size == list.value.size + 1
+    and is_header(table[0])
+    and every at, glyph in list.value { is_row_of(table[at + 1], glyph) }
+}
+
+spec fn is_header(cells: [List<u8>]) -> Bool {
+  cells.size == 3 and cells[0] == "glyph" and cells[1] == "width" and cells[2] == "outline"
+}
+
+spec fn is_row_of(cells: [List<u8>], glyph: Glyph) -> Bool {
+  cells.size == 3
+    and cells[0] == glyph.name
+    and parsed_int(cells[1]) == glyph.width
+    and cells[2] == glyph.outline
+}
+
+// The rest of this file is for the proof of `to_csv`.
+
+spec fn are_cells_of(cells: [Text], glyph: Glyph) -> Bool {
+  cells.size == 3
+    and cells[0] == glyph.name
+    and parsed_int(cells[1]) == glyph.width
+    and cells[2] == glyph.outline
+}
+
+spec fn is_plain(writer: csv.Writer) -> Bool {
+  not writer.escapes_formulas() and writer.separator_byte() == ','
+}
+
+spec fn has_written(writer: csv.Writer, rows: [List<Text>]) -> Bool {
+  is_plain(writer)
+    and csv.has_valid_row_sizes(rows)
+    and csv.is_written_table(writer.pending_text(), rows, ',', false)
+}
+
+proof fn row_is_written(writer: csv.Writer, before: [u8], rows: [List<Text>], row: List<Text>) {
+  require is_plain(writer), row.size == 3, csv.has_valid_row_sizes(rows)
+  require csv.is_written_table(before, rows, ',', false)
+  require csv.appends_row(writer.pending_text(), before, row, writer)
+  claim has_written(writer, rows + [row])
+
+  prove (rows + [row])[..rows.size] == rows
+
+  csv.written_table_grows(writer.pending_text(), before, rows + [row], rows.size, writer)
 }
