@@ -43,6 +43,8 @@ fn is_printable(text: Str) -> Bool {
 }
 
 fn parse_glyph(row: [Text]) -> Glyph {
+  claim if succeeds { are_cells_of(row, result) }
+
   [name, digits, outline] = row else fail Problem.wrong_cell_count
   if not is_printable(name) { fail Problem.bad_name }
   number = digits.parse_digits(10) else fail Problem.bad_width
@@ -58,6 +60,10 @@ fn next_row(edit reader: csv.Reader) -> Bool {
 
 // Any other column is refused, since the release would silently leave it out.
 pub fn parse(text: Str) -> GlyphList {
+  claim if succeeds { is_csv_of(text, result) and has_unique_names(result) }
+
+  spec body = csv.without_bom(text, true)
+  spec table = csv.table_of(body, ',')
   var reader = csv.reader(text, ',')
   if not next_row(edit reader) or reader.row != header {
     fail InvalidList { line: reader.line, problem: :no_header }
@@ -65,6 +71,23 @@ pub fn parse(text: Str) -> GlyphList {
 
   var glyphs = List<Glyph>(), names = Set<Text>()
   while next_row(edit reader) {
+    invariant reader.separator_byte() == ','
+      and not reader.is_exact()
+      and reader.max_cells == system.no_limit
+      and reader.names.size == 0
+    invariant csv.is_table(body, ',', system.no_limit)
+      == csv.is_table(reader.remaining(), ',', system.no_limit)
+    invariant glyphs.size < table.size
+      and table[glyphs.size + 1..] == csv.table_of(reader.remaining(), ',')
+    invariant is_header(table[0])
+    invariant every at, glyph in glyphs {
+      is_row_of(table[at + 1], glyph) and names.has(glyph.name)
+    }
+
+    invariant every i in 0..glyphs.size {
+      every j in 0..i { glyphs[i].name != glyphs[j].name }
+    }
+
     line = reader.line
     glyph = parse_glyph(reader.row) catch problem { fail InvalidList { line, problem } }
     if names.has(glyph.name) {
@@ -111,6 +134,19 @@ pub spec fn is_csv_of(text: [u8], list: GlyphList) -> Bool {
     and table.size == list.value.size + 1
     and is_header(table[0])
     and every at, glyph in list.value { is_row_of(table[at + 1], glyph) }
+}
+
+// A text is the CSV of one list at most, so whoever reads a release gets the list that was agreed
+// on.
+pub proof fn csv_has_one_meaning(text: [u8], one: GlyphList, other: GlyphList) {
+  require is_csv_of(text, one), is_csv_of(text, other)
+  claim one == other
+}
+
+pub spec fn has_unique_names(list: GlyphList) -> Bool {
+  every at, glyph in list.value {
+    every earlier in 0..at { list.value[earlier].name != glyph.name }
+  }
 }
 
 spec fn is_header(cells: [List<u8>]) -> Bool {
