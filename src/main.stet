@@ -32,6 +32,8 @@ Options is cli.Cli {
 type Failure = bad_input(Text) | write_failed(Text)
 
 fn read_build(file: cli.File) -> GlyphList {
+  claim if succeeds { glyphs.has_unique_names(result) }
+
   text = io.read_text(file.path()) catch e { fail Failure.bad_input("{e.unquoted()}") }
   glyphs.parse(text) catch e {
     fail Failure.bad_input("{file.text()}: line {e.line}: {e.problem.message()}")

@@ -7,6 +7,9 @@ import ./simulation { Run }
 
 // Returns the release as CSV, or else the glyphs that the honest builders built differently.
 pub fn outcome(run: Run) -> Text {
+  proved require every builder in run.builders { glyphs.has_unique_names(builder.built) }
+  claim if run.release() is some(list) { glyphs.is_csv_of(result, list) }
+
   if run.release() is some(list) { return glyphs.to_csv(list) }
 
   found = differences.between(honest_builds(run))
@@ -32,6 +35,13 @@ pub fn verdict(run: Run) -> Text {
 }
 
 fn honest_builds(run: Run) -> List<Build> {
+  // There's one for each builder but the liar, in order.
+  claim result.size == if run.liar is none { 5 } else { 4 }
+  claim every at, build in result {
+    build.builder == (if run.liar is some(liar) and liar <= at { at + 1 } else { at })
+      and build.list == run.builders[build.builder].built
+  }
+
   honest = run.builders.filter(builder => run.is_honest(builder.id))
   honest.map(builder => Build { builder: builder.id, list: builder.built })
 }

@@ -34,6 +34,7 @@ pub type Run {
   pub readonly liar: BuilderId?,
   pub readonly history: List<RoundRecord>,
 }
+  claim every id in 0..builder_count { @builders[id].id == id }
 
 pub fn Run.is_honest(self, id: BuilderId) -> Bool { @liar != id }
 
@@ -48,9 +49,7 @@ pub fn run(builds: Builds, liar: Liar?, seed: Int) -> Run {
   claim result.liar == liar?.id
 
   // Each builder still holds the build that it was given, which the report is made from.
-  claim every id in 0..builder_count {
-    result.builders[id].id == id and result.builders[id].built == builds[id]
-  }
+  claim every id in 0..builder_count { result.builders[id].built == builds[id] }
 
   // The liar can't crash a run, or make it longer.
   claim result.history.size == 6
