@@ -60,3 +60,39 @@ proof fn group_makes_version(version: Version, group: [Build], name: Text, build
   require every at, build in group { version.builders[at] == build.builder }
   claim is_version(version, name, builds)
 }
+
+proof fn shared_names_are_kept(glyphs: [Glyph], builds: [Build]) {
+  claim every name in shared_among(glyphs, builds) {
+    is_shared(name, builds) and any glyph in glyphs { glyph.name == name }
+  }
+
+  claim every glyph in glyphs {
+    if is_shared(glyph.name, builds) { shared_among(glyphs, builds).has(glyph.name) }
+  }
+
+  claim if (every at, glyph in glyphs {
+    every earlier in 0..at { glyphs[earlier].name != glyph.name }
+  }) {
+    shared_among(glyphs, builds).all_distinct(name => name)
+  }
+
+  if glyphs.size > 0 { shared_names_are_kept(glyphs[..glyphs.size - 1], builds) }
+}
+
+proof fn order_has_shared_names(build: Build, builds: [Build]) {
+  require are_comparable(builds), builds.has(build)
+  claim every name: Text { build.order(builds).has(name) == is_shared(name, builds) }
+  claim build.order(builds).all_distinct(name => name)
+
+  shared_names_are_kept(build.list.value, builds)
+}
+
+proof fn orders_have_one_size(one: Build, other: Build, builds: [Build]) {
+  require are_comparable(builds), builds.has(one), builds.has(other)
+  claim one.order(builds).size == other.order(builds).size
+
+  order_has_shared_names(one, builds)
+  order_has_shared_names(other, builds)
+  pigeonhole(one.order(builds), name => name, other.order(builds))
+  pigeonhole(other.order(builds), name => name, one.order(builds))
+}

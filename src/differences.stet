@@ -25,6 +25,7 @@ type Positions = Map<Text, [Size?; builder_count]>
 pub fn between(builds: [Build]) -> Differences {
   proved require are_comparable(builds)
   claim lists_differing_glyphs(result.glyphs, builds)
+  claim is_first_fork(result.order, builds)
 
   positions = positions_in(builds)
   Differences { glyphs: differing_glyphs(builds, positions), order: first_fork(builds, positions) }
@@ -114,24 +115,78 @@ fn difference_in(name: Text, places: [Size?; builder_count], builds: [Build]) ->
 
 // Only the first place is reported, since one glyph that has moved shifts all that follow it.
 fn first_fork(builds: [Build], positions: Positions) -> List<Branch> {
+  proved require are_comparable(builds) and are_positions_of(positions, builds)
+  claim is_first_fork(result, builds)
+
   orders = builds.map(build => (build.builder, shared_names(build, builds, positions)))
+  prove every index, build in builds {
+    orders[index].0 == build.builder and orders[index].1 == build.order(builds)
+  }
+
+  prove every build in builds { build.order(builds).size == builds[0].order(builds).size } by {
+    orders_have_one_size(build, builds[0], builds)
+  }
+
   (_, first_order) = orders.first() else return []
   for at, name in first_order {
+    invariant agree_until(at, builds)
+
     if orders.all(((_, order)) => order[at] == name) { continue }
-    var groups = Map<Text, List<BuilderId>>()
-    for (builder, order) in orders { groups.get_or_insert(order[at], []).push(builder) }
-    return groups.map((next, builders) => Branch { name: next, builders })
+    branches = branches_at(at, orders)
+    prove is_fork_at(at, branches, builds)
+    return branches
   }
 
   []
 }
 
+// Groups the builders by the name that each has at this place in its order.
+fn branches_at(at: Size, orders: [(BuilderId, List<Text>)]) -> List<Branch> {
+  proved require every entry in orders { at < entry.1.size }
+  claim every entry in orders {
+    any branch in result { branch.name == entry.1[at] }
+  }
+
+  claim every branch in result {
+    branch.builders.size > 0 and every id in 0..builder_count {
+      branch.builders.has(id)
+        == any entry in orders { entry.0 == id and entry.1[at] == branch.name }
+    }
+  }
+
+  var groups = Map<Text, List<BuilderId>>()
+  for done, (builder, order) in orders {
+    invariant every entry in orders[..done] { groups.has(entry.1[at]) }
+    invariant every next, builders in groups {
+      builders.size > 0 and every id in 0..builder_count {
+        builders.has(id) == any entry in orders[..done] { entry.0 == id and entry.1[at] == next }
+      }
+    }
+
+    groups.get_or_insert(order[at], []).push(builder)
+  }
+
+  groups.map((next, builders) => Branch { name: next, builders })
+}
+
 // Returns the names of a build's glyphs that every build has.
 fn shared_names(build: Build, builds: [Build], positions: Positions) -> List<Text> {
-  build.list.value.filter_map(glyph => {
+  proved require are_positions_of(positions, builds)
+  claim result == build.order(builds)
+
+  var names = List<Text>()
+  for at, glyph in build.list.value {
+    invariant names == shared_among(build.list.value[..at], builds)
+
     places = positions.get(glyph.name) else panic("every glyph has its positions")
-    if builds.all(other => places[other.builder] is not none) { glyph.name } else { none }
-  })
+    prove every other in builds { is_place_of(glyph.name, other, places[other.builder]) } by {
+      place_finds_glyph(positions, other, glyph.name)
+    }
+
+    if builds.all(other => places[other.builder] is not none) { names.push(glyph.name) }
+  }
+
+  names
 }
 
 fn builders_of(builds: [Build]) -> List<BuilderId> { builds.map(build => build.builder) }
@@ -177,4 +232,58 @@ spec fn is_version(version: Version, name: Text, builds: [Build]) -> Bool {
     version.builders.has(id)
       == any build in builds { build.builder == id and build.glyph(name) == version.glyph }
   }
+}
+
+spec fn is_shared(name: Text, builds: [Build]) -> Bool {
+  every build in builds { build.glyph(name) is not none }
+}
+
+spec fn shared_among(glyphs: [Glyph], builds: [Build]) -> [Text] {
+  last = glyphs.last() else return []
+  earlier = shared_among(glyphs[..glyphs.size - 1], builds)
+  if is_shared(last.name, builds) { earlier + [last.name] } else { earlier }
+}
+
+// The names of the glyphs that every build has, in this build's order.
+spec fn Build.order(self, builds: [Build]) -> [Text] { shared_among(@list.value, builds) }
+
+spec fn agree_until(at: Int, builds: [Build]) -> Bool {
+  every build in builds {
+    at <= build.order(builds).size
+      and at <= builds[0].order(builds).size
+      and every earlier in 0..at {
+        build.order(builds)[earlier] == builds[0].order(builds)[earlier]
+      }
+  }
+}
+
+spec fn Build.has_next(self, name: Text, at: Int, builds: [Build]) -> Bool {
+  @order(builds).get(at) == name
+}
+
+// The orders part here, and each branch has just the builders that put its glyph next.
+spec fn is_fork_at(at: Int, branches: [Branch], builds: [Build]) -> Bool {
+  agree_until(at, builds)
+    and (every build in builds {
+      any branch in branches { build.has_next(branch.name, at, builds) }
+    })
+    and every branch in branches {
+      branch.builders.size > 0
+        and (any build in builds { not build.has_next(branch.name, at, builds) })
+        and every id in 0..builder_count {
+          branch.builders.has(id) == any build in builds {
+            build.builder == id and build.has_next(branch.name, at, builds)
+          }
+        }
+    }
+}
+
+// It's the first place where the orders part, or is empty if they never do.
+pub spec fn is_first_fork(branches: [Branch], builds: [Build]) -> Bool {
+  builds.size > 0
+    and if branches.is_empty() {
+      every build in builds { build.order(builds) == builds[0].order(builds) }
+    } else {
+      any at in 0..builds[0].order(builds).size { is_fork_at(at, branches, builds) }
+    }
 }
