@@ -96,3 +96,101 @@ proof fn orders_have_one_size(one: Build, other: Build, builds: [Build]) {
   pigeonhole(one.order(builds), name => name, other.order(builds))
   pigeonhole(other.order(builds), name => name, one.order(builds))
 }
+
+proof fn shared_names_keep_order(glyphs: [Glyph], builds: [Build], first: Int, second: Int) {
+  require 0 <= first < second < shared_among(glyphs, builds).size
+  claim any at, glyph in glyphs {
+    glyph.name == shared_among(glyphs, builds)[second]
+      and any earlier in 0..at { glyphs[earlier].name == shared_among(glyphs, builds)[first] }
+  }
+
+  earlier = glyphs[..glyphs.size - 1]
+  if second < shared_among(earlier, builds).size {
+    shared_names_keep_order(earlier, builds, first, second)
+  } else {
+    shared_names_are_kept(earlier, builds)
+    prove shared_among(earlier, builds).has(shared_among(glyphs, builds)[first])
+  }
+}
+
+// What the other build puts next isn't among the glyphs that both have passed, so it comes later.
+proof fn next_comes_first(one: Build, other: Build, at: Int, builds: [Build]) {
+  require are_comparable(builds), builds.has(one), builds.has(other), agree_until(at, builds)
+  require 0 <= at < one.order(builds).size, at < other.order(builds).size
+  require one.order(builds)[at] != other.order(builds)[at]
+  claim one.puts_before(one.order(builds)[at], other.order(builds)[at])
+
+  order_has_shared_names(one, builds)
+  order_has_shared_names(other, builds)
+  next = other.order(builds)[at]
+  prove other.order(builds).has(next)
+  prove one.order(builds).has(next)
+  if one.order(builds).find(next) is some(later) {
+    prove later > at
+    shared_names_keep_order(one.list.value, builds, at, later)
+  }
+}
+
+proof fn branch_is_out_of_order(name: Text, at: Int, builds: [Build]) {
+  require are_comparable(builds), agree_until(at, builds)
+  require any build in builds { build.has_next(name, at, builds) }
+  require any build in builds { not build.has_next(name, at, builds) }
+  claim is_out_of_order(name, builds)
+
+  one = builds.first_where(build => build.has_next(name, at, builds)) else return
+  other = builds.first_where(build => not build.has_next(name, at, builds)) else return
+  orders_have_one_size(one, other, builds)
+  next_comes_first(one, other, at, builds)
+  next_comes_first(other, one, at, builds)
+}
+
+proof fn fork_is_out_of_order(branches: [Branch], builds: [Build]) {
+  require are_comparable(builds), is_first_fork(branches, builds)
+  claim every branch in branches { is_out_of_order(branch.name, builds) }
+
+  prove every at in 0..builds[0].order(builds).size {
+    every branch in branches {
+      if is_fork_at(at, branches, builds) { is_out_of_order(branch.name, builds) }
+    }
+  } by {
+    prove branch.builders.has(branch.builders[0])
+    branch_is_out_of_order(branch.name, at, builds)
+  }
+}
+
+proof fn all_are_shared(glyphs: [Glyph], builds: [Build]) {
+  require every glyph in glyphs { is_shared(glyph.name, builds) }
+  claim shared_among(glyphs, builds).size == glyphs.size
+  claim every at, glyph in glyphs { shared_among(glyphs, builds)[at] == glyph.name }
+
+  if glyphs.size > 0 { all_are_shared(glyphs[..glyphs.size - 1], builds) }
+}
+
+proof fn order_spells_list(build: Build, builds: [Build]) {
+  require are_comparable(builds), builds.has(build)
+  require every name: Text { is_built_alike(name, builds) }
+  claim build.order(builds).size == build.list.value.size
+  claim every at, glyph in build.list.value { builds[0].glyph(build.order(builds)[at]) == glyph }
+
+  prove every glyph in build.list.value { build.glyph(glyph.name) == glyph }
+  prove every glyph in build.list.value {
+    is_built_alike(glyph.name, builds) and is_shared(glyph.name, builds)
+  }
+
+  all_are_shared(build.list.value, builds)
+}
+
+proof fn nothing_found_means_equal(found: [Difference], branches: [Branch], builds: [Build]) {
+  require are_comparable(builds),
+    lists_differing_glyphs(found, builds),
+    is_first_fork(branches, builds)
+  claim if found.is_empty() and branches.is_empty() {
+    every build in builds { build.list == builds[0].list }
+  }
+
+  if not found.is_empty() or not branches.is_empty() { return }
+  order_spells_list(builds[0], builds)
+  prove every build in builds { build.list == builds[0].list } by {
+    order_spells_list(build, builds)
+  }
+}

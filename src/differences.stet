@@ -27,8 +27,20 @@ pub fn between(builds: [Build]) -> Differences {
   claim lists_differing_glyphs(result.glyphs, builds)
   claim is_first_fork(result.order, builds)
 
+  // No glyph is blamed for its place unless it's out of order.
+  claim every branch in result.order { is_out_of_order(branch.name, builds) }
+
+  // Builds that differ always have something to show for it.
+  claim if result.glyphs.is_empty() and result.order.is_empty() {
+    every build in builds { build.list == builds[0].list }
+  }
+
   positions = positions_in(builds)
-  Differences { glyphs: differing_glyphs(builds, positions), order: first_fork(builds, positions) }
+  glyphs = differing_glyphs(builds, positions)
+  order = first_fork(builds, positions)
+  proof fork_is_out_of_order(order, builds)
+  proof nothing_found_means_equal(glyphs, order, builds)
+  Differences { glyphs, order }
 }
 
 fn positions_in(builds: [Build]) -> Positions {
@@ -286,4 +298,18 @@ pub spec fn is_first_fork(branches: [Branch], builds: [Build]) -> Bool {
     } else {
       any at in 0..builds[0].order(builds).size { is_fork_at(at, branches, builds) }
     }
+}
+
+spec fn Build.puts_before(self, first: Text, second: Text) -> Bool {
+  any at, glyph in @list.value {
+    glyph.name == second and any earlier in 0..at { @list.value[earlier].name == first }
+  }
+}
+
+// One build has it before some glyph, and another has it after that glyph.
+pub spec fn is_out_of_order(name: Text, builds: [Build]) -> Bool {
+  any other: Text {
+    (any build in builds { build.puts_before(name, other) })
+      and any build in builds { build.puts_before(other, name) }
+  }
 }
