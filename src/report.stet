@@ -1,18 +1,32 @@
 // Words the outcome of a run for the person who started it.
 import unicode
-import ./differences { Build, Difference }
+import ./differences { Build, Difference, Differences }
 import ./glyphs
-import ./protocol { BuilderId }
+import ./protocol { builder_count, BuilderId }
 import ./simulation { Run }
 
 // Returns the release as CSV, or else the glyphs that the honest builders built differently.
 pub fn outcome(run: Run) -> Text {
   proved require every builder in run.builders { glyphs.has_unique_names(builder.built) }
-  claim if run.release() is some(list) { glyphs.is_csv_of(result, list) }
+  claim is_outcome(result, run)
 
   if run.release() is some(list) { return glyphs.to_csv(list) }
+  in_words(differences.between(honest_builds(run)))
+}
 
-  found = differences.between(honest_builds(run))
+// The text is the release, or else it words a true account of how the honest builds differ.
+pub spec fn is_outcome(text: [u8], run: Run) -> Bool {
+  if run.release() is some(list) { return glyphs.is_csv_of(text, list) }
+  builds = honest_builds(run)
+  any found: Differences {
+    differences.lists_differing_glyphs(found.glyphs, builds)
+      and differences.is_first_fork(found.order, builds)
+      and not (found.glyphs.is_empty() and found.order.is_empty())
+      and text == in_words(found)
+  }
+}
+
+fn in_words(found: Differences) -> Text {
   var text = if found.glyphs.is_empty() { "" } else { table_of(found.glyphs) }
   if not found.order.is_empty() {
     text.add("The glyphs' order differs, starting where\n")

@@ -36,6 +36,13 @@ pub type Run {
 }
   claim every id in 0..builder_count { @builders[id].id == id }
 
+  // There's only no release if two honest builders built different lists.
+  claim @release() is not none or any one in 0..builder_count {
+    any other in 0..builder_count {
+      @is_honest(one) and @is_honest(other) and @builders[one].built != @builders[other].built
+    }
+  }
+
 pub fn Run.is_honest(self, id: BuilderId) -> Bool { @liar != id }
 
 // Returns the list that the honest builders publish, or none if they decline.
