@@ -31,8 +31,15 @@ Options is cli.Cli {
 // The ways that a run can fail. Each one holds the message for the user.
 type Failure = bad_input(Text) | write_failed(Text)
 
+// The file has been read, and held this list.
+spec fn was_read_from(file: cli.File, list: GlyphList) -> Bool {
+  any io.read_text(path, _) returned text { path == file.path() and glyphs.is_csv_of(text, list) }
+}
+
 fn read_build(file: cli.File) -> GlyphList {
-  claim if succeeds { glyphs.has_unique_names(result) }
+  claim if succeeds {
+    was_read_from(file, result) and glyphs.has_unique_names(result)
+  }
 
   text = io.read_text(file.path()) catch e { fail Failure.bad_input("{e.unquoted()}") }
   glyphs.parse(text) catch e {
@@ -43,6 +50,8 @@ fn read_build(file: cli.File) -> GlyphList {
 fn read_builds(files: BuildFiles) -> Builds { per_builder(id => read_build(files[id])) }
 
 fn print(text: Str) {
+  claim if succeeds { io.printed() == text.bytes }
+
   io.with_stdout(add => add(text)) catch e {
     fail Failure.write_failed("the output is incomplete: {e.text()}")
   }
@@ -50,6 +59,25 @@ fn print(text: Str) {
 
 // Returns the exit code.
 fn hold_vote(options: Options) -> u8 {
+  claim never uses files except [files.read]
+  claim simulation.run.calls.size <= 1
+
+  // The vote is on the five files, in order, with the liar and the seed that were asked for.
+  claim before simulation.run(builds, liar, seed) {
+    (every id in 0..builder_count { was_read_from(options.builds[id], builds[id]) })
+      and liar?.id == options.liar.map(number => number - 1)
+      and seed == options.seed
+  }
+
+  // All that's printed is that vote's outcome, and the exit code is 0 only for a release.
+  claim if succeeds {
+    any simulation.run returned run {
+      io.printed() is some(text)
+        and report.is_outcome(text, run)
+        and result == if run.release() is none { 1 } else { 0 }
+    }
+  }
+
   builds = read_builds(options.builds)
   tactic = options.tactic else :split
   liar = options.liar.map(number => tactics.liar(number - 1, tactic, builds, options.seed))
@@ -65,6 +93,12 @@ fn exit_with(exit_code: u8, message: Str) -> u8 {
 }
 
 fn main() -> u8 {
+  // Only the vote prints anything but help, and its exit code is the command's.
+  claim never uses Stdout except [hold_vote, cli.read, cli.report]
+  claim hold_vote.calls.size <= 1
+  claim every hold_vote returned code { result == code }
+  claim if hold_vote failed _ { result >= 2 }
+
   // Otherwise a second --liar would silently replace the first.
   options = cli.read<Options>("fontvote", reject_repeats: true) catch e { return cli.report(e) }
   hold_vote(options) catch failure {
