@@ -107,9 +107,6 @@ proof fn shared_names_keep_order(glyphs: [Glyph], builds: [Build], first: Int, s
   earlier = glyphs[..glyphs.size - 1]
   if second < shared_among(earlier, builds).size {
     shared_names_keep_order(earlier, builds, first, second)
-  } else {
-    shared_names_are_kept(earlier, builds)
-    prove shared_among(earlier, builds).has(shared_among(glyphs, builds)[first])
   }
 }
 
@@ -123,10 +120,7 @@ proof fn next_comes_first(one: Build, other: Build, at: Int, builds: [Build]) {
   order_has_shared_names(one, builds)
   order_has_shared_names(other, builds)
   next = other.order(builds)[at]
-  prove other.order(builds).has(next)
-  prove one.order(builds).has(next)
   if one.order(builds).find(next) is some(later) {
-    prove later > at
     shared_names_keep_order(one.list.value, builds, at, later)
   }
 }
@@ -140,6 +134,8 @@ proof fn branch_is_out_of_order(name: Text, at: Int, builds: [Build]) {
   one = builds.first_where(build => build.has_next(name, at, builds)) else return
   other = builds.first_where(build => not build.has_next(name, at, builds)) else return
   orders_have_one_size(one, other, builds)
+
+  // Each of the two puts its own next glyph before the other's.
   next_comes_first(one, other, at, builds)
   next_comes_first(other, one, at, builds)
 }
@@ -171,11 +167,6 @@ proof fn order_spells_list(build: Build, builds: [Build]) {
   require every name: Text { is_built_alike(name, builds) }
   claim build.order(builds).size == build.list.value.size
   claim every at, glyph in build.list.value { builds[0].glyph(build.order(builds)[at]) == glyph }
-
-  prove every glyph in build.list.value { build.glyph(glyph.name) == glyph }
-  prove every glyph in build.list.value {
-    is_built_alike(glyph.name, builds) and is_shared(glyph.name, builds)
-  }
 
   all_are_shared(build.list.value, builds)
 }

@@ -187,14 +187,8 @@ fn shared_names(build: Build, builds: [Build], positions: Positions) -> List<Tex
   claim result == build.order(builds)
 
   var names = List<Text>()
-  for at, glyph in build.list.value {
-    invariant names == shared_among(build.list.value[..at], builds)
-
+  for glyph in build.list.value {
     places = positions.get(glyph.name) else panic("every glyph has its positions")
-    prove every other in builds { is_place_of(glyph.name, other, places[other.builder]) } by {
-      place_finds_glyph(positions, other, glyph.name)
-    }
-
     if builds.all(other => places[other.builder] is not none) { names.push(glyph.name) }
   }
 

@@ -185,7 +185,5 @@ proof fn row_is_written(writer: csv.Writer, before: [u8], rows: [List<Text>], ro
   require csv.appends_row(writer.pending_text(), before, row, writer)
   claim has_written(writer, rows + [row])
 
-  prove (rows + [row])[..rows.size] == rows
-
   csv.written_table_grows(writer.pending_text(), before, rows + [row], rows.size, writer)
 }
