@@ -31,6 +31,18 @@ test "a bad row is refused with its line" {
   expect problem_in("a,1,x\n\"b,2,y") is some((3, :not_csv(_)))
 }
 
+// The report's table would leave these out, and so name another glyph.
+test "a mark that changes the direction of text is refused" {
+  mark = each("\u{200e}", "\u{200f}", "\u{61c}", "\u{202e}", "\u{2066}")
+  expect problem_in("a{mark},500,x") == (2, :bad_name)
+  expect problem_in("a,500,x{mark}") == (2, :bad_outline)
+}
+
+test "a list is printed plainly, with quotes only where they're needed" {
+  expect to_csv(parse("\u{feff}glyph,width,outline\r\n\"=\",0500,-x\r\n\",\",7,\"\"\"\""))
+    == "glyph,width,outline\n=,500,-x\n\",\",7,\"\"\"\"\n"
+}
+
 table Label | text: Str {
   plain     | "a"
   comma     | ","
