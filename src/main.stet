@@ -95,7 +95,7 @@ fn exit_with(exit_code: u8, message: Str) -> u8 {
 fn main() -> u8 {
   // Only the vote prints anything but help, and its exit code is the command's.
   claim never uses Stdout except [hold_vote, cli.read, cli.report]
-  claim hold_vote.calls.size <= 1
+  claim hold_vote.calls.size == 1 - cli.report.calls.size
   claim every hold_vote returned code { result == code }
   claim if hold_vote failed _ { result >= 2 }
 

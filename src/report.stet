@@ -2,7 +2,7 @@
 import unicode
 import ./differences { Build, Difference, Differences }
 import ./glyphs
-import ./protocol { builder_count, BuilderId }
+import ./protocol { BuilderId }
 import ./simulation { Run }
 
 // Returns the release as CSV, or else the glyphs that the honest builders built differently.
