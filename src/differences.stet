@@ -49,6 +49,7 @@ fn positions_in(builds: [Build]) -> Positions {
 
   var positions = Positions()
   for done, build in builds {
+    // The builds that are done have all their places, and the rest have none.
     invariant every index, other in builds {
       has_places(positions, other, if index < done { other.list.value.size } else { 0 })
     }
@@ -78,6 +79,7 @@ fn differing_glyphs(builds: [Build], positions: Positions) -> List<Difference> {
 
   var found = List<Difference>()
   for name, places in positions {
+    // Among the names that are done, just those that differ have been found.
     invariant every other, _ in positions {
       _rest.has(other)
         or is_built_alike(other, builds)
@@ -168,6 +170,7 @@ fn branches_at(at: Size, orders: [(BuilderId, List<Text>)]) -> List<Branch> {
 
   var groups = Map<Text, List<BuilderId>>()
   for done, (builder, order) in orders {
+    // Each builder so far is in the group for its name, and in no other.
     invariant every entry in orders[..done] { groups.has(entry.1[at]) }
     invariant every next, builders in groups {
       builders.size > 0 and every id in 0..builder_count {

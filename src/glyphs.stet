@@ -71,14 +71,19 @@ pub fn parse(text: Str) -> GlyphList {
 
   var glyphs = List<Glyph>(), names = Set<Text>()
   while next_row(edit reader) {
+    // The reader keeps its settings.
     invariant reader.separator_byte() == ','
       and not reader.is_exact()
       and reader.max_cells == system.no_limit
       and reader.names.size == 0
+
+    // What's left to read is the table's rows after the header and the glyphs so far.
     invariant csv.is_table(body, ',', system.no_limit)
       == csv.is_table(reader.remaining(), ',', system.no_limit)
     invariant glyphs.size < table.size
       and table[glyphs.size + 1..] == csv.table_of(reader.remaining(), ',')
+
+    // Those glyphs match their rows, and have different names.
     invariant is_header(table[0])
     invariant every at, glyph in glyphs {
       is_row_of(table[at + 1], glyph) and names.has(glyph.name)
@@ -160,7 +165,7 @@ spec fn is_row_of(cells: [List<u8>], glyph: Glyph) -> Bool {
     and cells[2] == glyph.outline
 }
 
-// The rest of this file is for the proof of `to_csv`.
+// The rest of this file is for the proofs of `parse` and `to_csv`.
 
 spec fn are_cells_of(cells: [Text], glyph: Glyph) -> Bool {
   cells.size == 3
