@@ -62,17 +62,47 @@ At the end, it publishes its candidate if its vote is yes.
 
 ## What's proved
 
-These are proved of the simulation itself, network included (`run` in src/simulation.stet). They
-hold for any five lists and any seed, with no liar or with one that sends anything at any time, not
-only by the tactics above.
+**The vote.** These are proved of the simulation itself, network included (`run` in
+src/simulation.stet). They hold for any five lists and any seed, with no liar or with one that sends
+anything at any time, not only by the tactics above.
 
 - The honest builders all publish the same list, or all decline.
 - If they all built the same list, it's published. So is any list that four honest builders built.
-- A list that no honest builder built is never published. At least three of them built the release.
+- A list that no honest builder built is never published. At least three of them built the release,
+  and at least four if there's no liar.
+- Each builder ends with the build that it was given.
 - The simulation ends after six rounds, and doesn't crash, as long as memory doesn't run out.
+
+**The release** (src/glyphs.stet and src/main.stet).
+
+- The vote is on the five files, in order, with the liar that was asked for. A file that's accepted
+  is read as just the glyphs that its CSV spells, and has no name twice.
+- If the vote ends in a release and the exit code is 0, all that's on standard output is valid CSV of
+  that list, with no glyph lost, added, moved or changed.
+- A vote gives exit code 0 only for a release that was printed, and 1 only for a decline whose report
+  was printed.
+
+**The report** (src/differences.stet and src/report.stet). With no release, it's made from findings
+about the honest builders' builds alone, and there's always at least one.
+
+- They name every glyph that those builders built differently, and no other, with each version and
+  just the builders that built it.
+- If the glyphs that all of them have aren't in one order, they give the first place where the
+  orders part, and who has which glyph there. Each such glyph really is out of order.
+
+The proofs of the report stop at those findings, before they're laid out as text. The proofs of the
+release and the report are about runs that finish, and don't rule out a crash outside the
+simulation. All of them rely on the claims of Stet's libraries, such as its definition of CSV.
 
 ## What's only tested
 
-Reading the files and options, printing the release unchanged, finding the glyphs that differed, the
-exit codes, the trace, and that each tactic does what the table says. The largest test has 262,140
-glyphs in each build, and a vote on those takes about a second and up to 400 MB.
+- That a valid file is accepted, which files are refused, and the messages that say why.
+- Reading the options, including the default tactic and that `--seed` reaches the liar.
+- The report's layout and quoting, the last line, and the trace. The order of the report's rows is
+  compared with a plain model, on four builds and on five.
+- That a release has LF line endings, and no needless quotes or zeros.
+- That each tactic does what the table says. "About half" is 40% to 60% of 400 seeds, for each
+  message.
+- That the liar's messages arrive as it sent them, and that only the first one on time counts.
+- Size. The largest test has 262,140 glyphs in each build, and a vote on those takes about a second
+  and up to 400 MB.
