@@ -167,3 +167,18 @@ test "a build that can't be read stops the run" with scenarios {
     }
   })
 }
+
+test "a liar's broken or missing file doesn't stop the honest builders' release" with scenarios {
+  (file, problem) = each(
+    ("broken", "line 2: a width has to be a whole number from 0 to 9223372036854775807"),
+    ("missing", "no such file or folder"),
+  )
+
+  with_builds(() => {
+    expect run_command("{file} good good good good --liar 1") == CommandResult {
+      stdout: good,
+      stderr: "fontvote: {file}: {problem}; the liar's list is taken to be empty\n"
+        + "fontvote: builders 2, 3, 4, 5 published 2 glyphs\n",
+    }
+  })
+}
