@@ -36,6 +36,11 @@ spec fn was_read_from(file: cli.File, list: GlyphList) -> Bool {
   any io.read_text(path, _) returned text { path == file.path() and glyphs.is_csv_of(text, list) }
 }
 
+// The file couldn't be read, or didn't hold a list.
+spec fn was_refused(file: cli.File) -> Bool {
+  any read_build(refused) failed _ { refused.path() == file.path() }
+}
+
 fn read_build(file: cli.File) -> GlyphList {
   claim if succeeds {
     was_read_from(file, result) and glyphs.has_unique_names(result)
@@ -61,6 +66,10 @@ fn print(text: Str) {
 fn hold_vote(options: Options) -> u8 {
   claim never uses files except [files.read]
   claim simulation.run.calls.size <= 1
+
+  // The liar can't call off the vote. Only an honest builder's file can.
+  claim simulation.run called
+    or any id in 0..builder_count { options.liar != id + 1 and was_refused(options.builds[id]) }
 
   // The vote is on the five files, in order, with the liar and the seed that were asked for.
   claim before simulation.run(builds, liar, seed) {
