@@ -26,7 +26,7 @@ With five builders, of which at most one lies, drops messages or sends them late
   control characters, and is compared byte for byte.
 - Builds are compared by their values. Line endings, quoting, blank lines and a width's leading zeros
   don't count, and the release is printed as plain CSV with LF.
-- A file that can't be read stops the run before the vote, even if it's the liar's.
+- An honest builder's file that can't be read, or isn't a valid build, stops the run before the vote.
 - Where builds differ in order, only the first such place is reported, among the glyphs that all the
   honest builds have.
 - The report puts quotes around a name or a label that starts or ends with a space, or starts with a

@@ -29,7 +29,8 @@ The last line goes to standard error. The exit code is 0 for a release, 1 for no
 or option, and 3 if the output couldn't be written.
 
 `--liar N` makes one builder misbehave. Its file is the list that it wants published, and `--tactic`
-says how it goes about that. `--seed N` varies the delays and the liar's choices.
+says how it goes about that. If that file is missing or isn't a valid build, there's a warning, and
+the vote goes on with an empty list in its place. `--seed N` varies the delays and the liar's choices.
 
 | Tactic | The liar |
 |-|-|
@@ -77,6 +78,8 @@ anything at any time, not only by the tactics above.
 
 - The vote is on the five files, in order, with the liar that was asked for. A file that's accepted
   is read as just the glyphs that its CSV spells, and has no name twice.
+- The vote is held unless the options or an honest builder's file are refused. A liar's file that's
+  refused counts as an empty list.
 - If the vote ends in a release and the exit code is 0, all that's on standard output is valid CSV of
   that list, with no glyph lost, added, moved or changed.
 - A vote gives exit code 0 only for a release that was printed, and 1 only for a decline whose report

@@ -31,6 +31,12 @@ Options is cli.Cli {
 // The ways that a run can fail. Each one holds the message for the user.
 type Failure = bad_input(Text) | write_failed(Text)
 
+fn Failure.message(self) -> Text {
+  match self {
+    :bad_input(message) | :write_failed(message) => message
+  }
+}
+
 // The file has been read, and held this list.
 spec fn was_read_from(file: cli.File, list: GlyphList) -> Bool {
   any io.read_text(path, _) returned text { path == file.path() and glyphs.is_csv_of(text, list) }
@@ -52,7 +58,21 @@ fn read_build(file: cli.File) -> GlyphList {
   }
 }
 
-fn read_builds(files: BuildFiles) -> Builds { per_builder(id => read_build(files[id])) }
+// A bad file is just one more way to lie, so it mustn't stop the vote.
+fn read_liars_build(file: cli.File) -> GlyphList {
+  read_build(file) catch failure {
+    warn("{failure.message()}; the liar's list is taken to be empty")
+    Frozen.of([])
+  }
+}
+
+fn read_builds(files: BuildFiles, liar: BuilderNumber?) -> Builds {
+  per_builder(id => if liar == id + 1 {
+    read_liars_build(files[id])
+  } else {
+    read_build(files[id])
+  })
+}
 
 fn print(text: Str) {
   claim if succeeds { io.printed() == text.bytes }
@@ -71,9 +91,13 @@ fn hold_vote(options: Options) -> u8 {
   claim simulation.run called
     or any id in 0..builder_count { options.liar != id + 1 and was_refused(options.builds[id]) }
 
-  // The vote is on the five files, in order, with the liar and the seed that were asked for.
+  // The vote is on the five files, in order, with the liar and the seed that were asked for. Only
+  // the liar's can be refused, and then its list is empty.
   claim before simulation.run(builds, liar, seed) {
-    (every id in 0..builder_count { was_read_from(options.builds[id], builds[id]) })
+    (every id in 0..builder_count {
+      was_read_from(options.builds[id], builds[id])
+        or (liar?.id == id and was_refused(options.builds[id]) and builds[id].value.is_empty())
+    })
       and liar?.id == options.liar.map(number => number - 1)
       and seed == options.seed
   }
@@ -87,7 +111,7 @@ fn hold_vote(options: Options) -> u8 {
     }
   }
 
-  builds = read_builds(options.builds)
+  builds = read_builds(options.builds, options.liar)
   tactic = options.tactic else :split
   liar = options.liar.map(number => tactics.liar(number - 1, tactic, builds, options.seed))
   run = simulation.run(builds, liar, options.seed)
@@ -96,9 +120,12 @@ fn hold_vote(options: Options) -> u8 {
   exit_with(if run.release() is none { 1 } else { 0 }, report.verdict(run))
 }
 
+fn warn(message: Str) { Log.line("fontvote: {system.unquoted_line(message)}") }
+
 // Prints the message on standard error, and returns the code.
 fn exit_with(exit_code: u8, message: Str) -> u8 {
-  io.report(exit_code, "fontvote: {system.unquoted_line(message)}")
+  warn(message)
+  exit_code
 }
 
 fn main() -> u8 {

@@ -182,3 +182,10 @@ test "a liar's broken or missing file doesn't stop the honest builders' release"
     }
   })
 }
+
+test "an honest builder's bad file stops the run, even when there's a liar" with scenarios {
+  with_builds(() => {
+    expect run_command("good missing good good good --liar {each(1, 3)}")
+      == CommandResult { exit_code: 2, stderr: "fontvote: missing: no such file or folder\n" }
+  })
+}
