@@ -31,6 +31,11 @@ test "a bad row is refused with its line" {
   expect problem_in("a,1,x\n\"b,2,y") is some((3, :not_csv(_)))
 }
 
+test "a name that's listed twice can be told from one that looks like it" {
+  (_, problem) = problem_in("A,1,x\nA ,1,x\nA ,1,x") else panic("the list is refused")
+  expect problem.message() == `the glyph "A " is listed twice`
+}
+
 // The report's table would leave these out, and so name another glyph.
 test "a mark that changes the direction of text is refused" {
   mark = each("\u{200e}", "\u{200f}", "\u{61c}", "\u{202e}", "\u{2066}")

@@ -84,6 +84,21 @@ test "a space at the end of a name or a label can be seen" {
     .ends_with("  A is next for builders 1, 2, 3\n  \" A\" is next for builders 4, 5\n")
 }
 
+test "a name or a label that looks like another can be told from it" {
+  // A is built alike. The Cyrillic letter, and the A with a zero-width space after it, aren't.
+  three = [glyph("A"), glyph("\u{410}"), glyph("A\u{200b}"), glyph("B", outline: "x\u{a0}")]
+  two = [glyph("A"), glyph("\u{410}", 2), glyph("B")]
+  expect report_of(three, two).lines() == [
+    `glyph        builders    width  outline`,
+    `"\u{410}"    1, 2, 3         1  x`,
+    `"\u{410}"    4, 5            2  x`,
+    `"A\u{200b}"  1, 2, 3         1  x`,
+    `"A\u{200b}"  4, 5      missing`,
+    `B            1, 2, 3         1  "x\u{a0}"`,
+    `B            4, 5            1  x`,
+  ]
+}
+
 test "the last line names the outvoted builder, unless it's the liar" {
   builds = lists_of([:good, :good, :short, :good, :good])
   expect verdict(simulation.run(builds, none, 0))
