@@ -99,6 +99,63 @@ test "a name or a label that looks like another can be told from it" {
   ]
 }
 
+// Any character, but most often one that the table or its quoting gives a meaning to.
+type Piece = letter | space | quote | backslash | escape | other(Char)
+
+// Returns none if a build couldn't have this as a name or a label.
+fn label_of(pieces: [Piece]) -> Text? {
+  texts: List<Text> = pieces.map(piece => match piece {
+    :letter => "A"
+    :space => " "
+    :quote => "\""
+    :backslash => "\\"
+    :escape => `u{41}`
+    :other(char) => "{char}"
+  })
+
+  label = texts.join("")
+  _ = glyphs.parse(glyphs.to_csv(Frozen.of([glyph(label)]))) catch _ { return none }
+  label
+}
+
+// Reads the name or the label that a text starts with, as a person would. It ends at its closing
+// quote, or else at a gap or the last thing that can be seen.
+fn read_label(text: Str) -> Text {
+  expect text.bytes.all(byte => byte is ' '..='~')
+  var rest = text.strip_prefix("\"") else return text.cut_text("  ").0.trim()
+  var label = ""
+  while not rest.starts_with("\"") {
+    if rest.strip_prefix(`\u{`) is some(escape) and escape.cut('}') is (digits, some(after)) {
+      code = digits.parse_digits(16) else panic("an escape is in hexadecimal")
+      label.push_char(Char.of(u32(code)) else panic("an escape is a character"))
+      rest = after
+    } else {
+      at = Int(rest.starts_with("\\"))
+      label.add(rest[at..at + 1])
+      rest = rest[at + 1..]
+    }
+  }
+
+  label
+}
+
+test "wherever a name or a label is shown, what can be seen of it spells just that one" (
+  pieces: List<Piece>,
+) {
+  label = label_of(pieces) else return
+  table = report_of([glyph(label, outline: label)], []).lines()
+  expect read_label(table[1]) == label
+  expect read_label(table[1][table[0].size - "outline".size..]) == label
+
+  other = glyph("{label}2")
+  order = report_of([glyph(label), other], [other, glyph(label)]).lines()
+  expect read_label(order[1].trim_prefix("  ").trim_suffix(" is next for builders 1, 2, 3"))
+    == label
+
+  refusal = glyphs.Problem.repeated_name(label).message()
+  expect read_label(refusal.trim_prefix("the glyph ").trim_suffix(" is listed twice")) == label
+}
+
 test "the last line names the outvoted builder, unless it's the liar" {
   builds = lists_of([:good, :good, :short, :good, :good])
   expect verdict(simulation.run(builds, none, 0))
