@@ -29,8 +29,9 @@ With five builders, of which at most one lies, drops messages or sends them late
 - An honest builder's file that can't be read, or isn't a valid build, stops the run before the vote.
 - Where builds differ in order, only the first such place is reported, among the glyphs that all the
   honest builds have.
-- The report puts quotes around a name or a label that starts or ends with a space, or starts with a
-  quote.
+- The report and the messages put quotes around a name or a label that isn't all ASCII, starts or ends
+  with a space, has two spaces in a row, or starts with a quote. Between the quotes, `"` and `\` get a
+  backslash, and a character beyond ASCII is its number, as in `"\u{410}"`. A release is never escaped.
 - A missing message, or one of the wrong kind, backs no list and counts as a vote of no. A message
   that arrives exactly at the deadline is late.
 - When there's a release, any honest builder that built another list is named, but not its glyphs.

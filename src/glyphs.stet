@@ -33,11 +33,29 @@ pub fn Problem.message(self) -> Text {
     :bad_name => "a glyph's name can't be blank or hold control characters"
     :bad_width => "a width has to be a whole number from 0 to {Int.max_value()}"
     :bad_outline => "an outline's label can't be blank or hold control characters"
-    :repeated_name(name) => "the glyph {name} is listed twice"
+    :repeated_name(name) => "the glyph {shown(name)} is listed twice"
   }
 }
 
-// Names and labels are printed as they are, so they have to be safe to show.
+// Spells a name or a label for a person, so that no two look alike. Beyond ASCII, a character may
+// be invisible or have a twin, as the Latin, Greek and Cyrillic A do, so it's given by its number.
+pub fn shown(text: Str) -> Text {
+  has_padding = text.starts_with(" ") or text.ends_with(" ") or text.contains("  ")
+  if text.is_ascii() and not has_padding and not text.starts_with("\"") { return text }
+
+  var quoted = "\""
+  for char in text.chars {
+    match char {
+      '"' | '\\' => quoted.add("\\{char}")
+      ' '..='~' => quoted.push_char(char)
+      else => quoted.add("\\u\{{Int(char).hex(1)}\}")
+    }
+  }
+
+  quoted + "\""
+}
+
+// A release has its names and labels as they are, so they have to be safe to show.
 fn is_printable(text: Str) -> Bool {
   not text.is_blank() and not text.chars.any(char => char.is_unsafe_to_print())
 }

@@ -36,7 +36,7 @@ test "a name that's listed twice can be told from one that looks like it" {
   expect problem.message() == `the glyph "A " is listed twice`
 }
 
-// The report's table would leave these out, and so name another glyph.
+// These would rearrange a release that's printed on a terminal.
 test "a mark that changes the direction of text is refused" {
   mark = each("\u{200e}", "\u{200f}", "\u{61c}", "\u{202e}", "\u{2066}")
   expect problem_in("a{mark},500,x") == (2, :bad_name)

@@ -1,7 +1,7 @@
 // Words the outcome of a run for the person who started it.
 import unicode
 import ./differences { Build, Difference, Differences }
-import ./glyphs
+import ./glyphs { shown }
 import ./protocol { BuilderId }
 import ./simulation { Run }
 
@@ -74,16 +74,6 @@ fn table_of(found: [Difference]) -> Text {
   }
 
   unicode.format_table(rows, [:left, :left, :right])
-}
-
-// A space at either end would pass for the table's padding, and "A " for another glyph, A. Text
-// that starts with a quote is quoted too, so that no two are shown alike.
-fn shown(text: Text) -> Text {
-  if text.starts_with(" ") or text.ends_with(" ") or text.starts_with("\"") {
-    "\"{text}\""
-  } else {
-    text
-  }
 }
 
 fn numbers(builders: [BuilderId]) -> Text { builders.map(id => "{id + 1}").join(", ") }

@@ -70,13 +70,13 @@ test "a space at the end of a name or a label can be seen" {
   three = [glyph("A"), glyph("A "), glyph("\"A \""), glyph("B", outline: "x ")]
   two = [glyph("A"), glyph("A ", 2), glyph("B")]
   expect report_of(three, two) == """
-    glyph   builders    width  outline
-    "A "    1, 2, 3         1  x
-    "A "    4, 5            2  x
-    ""A ""  1, 2, 3         1  x
-    ""A ""  4, 5      missing
-    B       1, 2, 3         1  "x "
-    B       4, 5            1  x
+    glyph     builders    width  outline
+    "A "      1, 2, 3         1  x
+    "A "      4, 5            2  x
+    "\\"A \\""  1, 2, 3         1  x
+    "\\"A \\""  4, 5      missing
+    B         1, 2, 3         1  "x "
+    B         4, 5            1  x
 
     """
 
