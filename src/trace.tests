@@ -70,3 +70,20 @@ test "a late message that the liar sends to itself isn't listed" {
   text = of(simulation.run(lists_of([Sample.good; 5]), Liar { id: 0, moves: [move] }, 0))
   expect not text.contains("too late")
 }
+
+test "a message of the wrong kind doesn't look like one that counts" {
+  good = Sample.good.list()
+  moves: List<Move> = [
+    Move { round: :builds, receiver: 1, says: :lie(:echo(good)), delay: 50ms },
+    Move { round: :builds, receiver: 2, says: :lie(:echo(good)), delay: 130ms },
+    Move { round: :echoes, receiver: 1, says: :lie(:build(good)), delay: 50ms },
+    Move { round: :echoes, receiver: 2, says: :lie(:vote(true)), delay: 50ms },
+  ]
+
+  builds = lists_of([:good, :good, :good, :good, :short])
+  text = of(simulation.run(builds, Liar { id: 0, moves }, 0))
+  expect text.contains("to 2  (echo a)  a  a  a  b  will echo none\n")
+  expect text.contains("too late: (echo a) from 1 to 3, at 130ms\n")
+  expect text.contains("to 2  (build a)   none")
+  expect text.contains("to 3  (vote yes)  none")
+}
