@@ -2,14 +2,8 @@ import ./glyphs { Glyph, GlyphList }
 import ./protocol { per_builder }
 import ./samples { lists_of, Sample }
 import ./simulation
+import ./tables { cells_in }
 import ./tactics { Tactic }
-
-// The cells of each line. Two spaces or more separate them.
-fn cells_in(text: Str) -> List<List<Text>> {
-  text.lines().map(line => {
-    line.split_text("  ").filter_map(cell => if cell == "" { none } else { copy cell.trim() })
-  })
-}
 
 test "the table says what each honest builder built, for just the glyphs that differed" (
   samples: [Sample; 5],

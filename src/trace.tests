@@ -1,6 +1,8 @@
+import ./protocol { rounds }
 import ./samples { lists_of, Sample }
 import ./simulation { Liar, Move }
-import ./tactics
+import ./tables { cells_in }
+import ./tactics { Tactic }
 
 test "a lying king keeps the vote split, and the honest king settles it" {
   builds = lists_of([:redrawn, :good, :good, :good, :short])
@@ -86,4 +88,50 @@ test "a message of the wrong kind doesn't look like one that counts" {
   expect text.contains("too late: (echo a) from 1 to 3, at 130ms\n")
   expect text.contains("to 2  (build a)   none")
   expect text.contains("to 3  (vote yes)  none")
+}
+
+// What README.md's rules make of the five cells that a row shows. Only a letter backs a list.
+
+fn letter_with(needed: Int, heard: [Text]) -> Text {
+  heard.first_where(one => "abcde".contains(one) and heard.count(other => other == one) >= needed)
+    else "none"
+}
+
+fn follows_from(heard: [Text], round: Round, conclusion: Str) -> Bool {
+  ayes = heard.count(one => one == "yes")
+  match round {
+    :builds => conclusion == "will echo {letter_with(4, heard)}"
+    :echoes => {
+      vote = if letter_with(4, heard) == "none" { "no" } else { "yes" }
+      conclusion == "has candidate {letter_with(3, heard)}, and will vote {vote}"
+    }
+    :votes(_) => conclusion == match ayes {
+      0..=1 => "is firm on no"
+      2 => "leans to no"
+      3 => "leans to yes"
+      else => "is firm on yes"
+    }
+    :ruling(king) => conclusion.starts_with("keeps its")
+      or conclusion == "takes {if heard[king] == "yes" { "yes" } else { "no" }} from the king"
+  }
+}
+
+test "what each builder is shown to do follows from what it's shown to hear" (
+  liar: BuilderId,
+  odd_one: BuilderId,
+  seed: Int,
+) {
+  tactic = each(Tactic.all)
+
+  // With one odd build, the liar's messages can make the difference.
+  var samples = [Sample.good; 5]
+  samples[odd_one] = :short
+  builds = lists_of(samples)
+  text = of(simulation.run(builds, tactics.liar(liar, tactic, builds, seed), seed))
+  sections = text.split_text("\n\n").list()
+  for index, round in rounds {
+    rows = cells_in(sections[index + 1]).filter(row => row[0].starts_with("to "))
+    expect rows.size == 4
+    for row in rows { expect follows_from(row[1..6], round, row[6]) }
+  }
 }
