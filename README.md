@@ -41,8 +41,9 @@ the vote goes on with an empty list in its place. `--seed N` varies the delays a
 | `late` | follows the rules, but about half of its messages miss their round |
 | `babble` | sends messages of any kind, at any time, and sometimes two |
 
-`--trace` shows what each honest builder heard in each round. Here a lying king keeps the vote at
-two against two, until the honest king settles it:
+`--trace` shows what each honest builder heard in each round. A message of the wrong kind counts for
+nothing, and is in parentheses. Here a lying king keeps the vote at two against two, until the honest
+king settles it:
 
     $ ../tmp/main forged.csv good.csv good.csv good.csv stale.csv --liar 1 --trace
 

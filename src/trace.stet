@@ -23,7 +23,8 @@ pub fn of(run: Run) -> Text {
     for packet in record.overdue {
       if not run.is_honest(packet.receiver) { continue }
       route = "from {packet.sender + 1} to {packet.receiver + 1}"
-      text.add("too late: {cell(packet.message, lists)} {route}, at {packet.arrives_at}\n")
+      message = cell(packet.message, packet.round, lists)
+      text.add("too late: {message} {route}, at {packet.arrives_at}\n")
     }
   }
 
@@ -43,18 +44,22 @@ fn table_of(record: RoundRecord, run: Run, lists: [GlyphList]) -> Text {
   var rows: List<List<Text>> = [heading]
   for builder in record.builders {
     if not run.is_honest(builder.id) { continue }
-    heard = record.inboxes[builder.id].messages.map(message => cell(message, lists))
+    heard = record.inboxes[builder.id].messages.map(message => cell(message, record.round, lists))
     rows.push(["to {builder.id + 1}"] + heard + [conclusion(builder, record.round, lists)])
   }
 
   unicode.format_table(rows, [])
 }
 
-fn cell(message: Message?, lists: [GlyphList]) -> Text {
+// A message of the wrong kind for its round counts for nothing, so it's set apart, as in (echo a).
+fn cell(message: Message?, round: Round, lists: [GlyphList]) -> Text {
   match message else return "-" {
-    :build(list) => letter(list, lists)
-    :echo(list) => letter(list, lists)
-    :vote(vote) => yes_or_no(vote)
+    :build(list) if round is :builds => letter(list, lists)
+    :echo(list) if round is :echoes => letter(list, lists)
+    :vote(vote) if round is :votes(_) | :ruling(_) => yes_or_no(vote)
+    :build(list) => "(build {letter(list, lists)})"
+    :echo(list) => "(echo {letter(list, lists)})"
+    :vote(vote) => "(vote {yes_or_no(vote)})"
   }
 }
 
