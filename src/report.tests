@@ -150,6 +150,21 @@ test "wherever a name or a label is shown, what can be seen of it spells just th
   expect read_label(refusal.trim_prefix("the glyph ").trim_suffix(" is listed twice")) == label
 }
 
+test "a name of over 80 characters sticks out, and doesn't widen the other rows" {
+  longest = "n".repeat(80)
+  too_long = "n".repeat(81)
+  expect report_of([glyph(too_long), glyph("A")], []) == """
+    glyph  builders    width  outline
+    {too_long}  1, 2, 3         1  x
+    {too_long}  4, 5      missing
+    A      1, 2, 3         1  x
+    A      4, 5      missing
+
+    """
+
+  expect report_of([glyph(longest), glyph("A")], []).contains("\n{"A".pad_end(80)}  1, 2, 3")
+}
+
 test "the last line names the outvoted builder, unless it's the liar" {
   builds = lists_of([:good, :good, :short, :good, :good])
   expect verdict(simulation.run(builds, none, 0))
