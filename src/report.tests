@@ -165,6 +165,21 @@ test "a name of over 80 characters sticks out, and doesn't widen the other rows"
   expect report_of([glyph(longest), glyph("A")], []).contains("\n{"A".pad_end(80)}  1, 2, 3")
 }
 
+type Count = Int where 1 <= it <= 500
+type Length = Int where 1 <= it <= 5000
+
+test "the report's size is in proportion to the builds'" (count: Count, length: Length) {
+  long = each("n", "é", " n").repeat(length)
+  outlier = each(glyph(long), glyph("A", outline: long), glyph("A", Int.max_value()))
+  others = List.filled_by(count, at => glyph("{at}"))
+  three = [outlier] + others
+  two = each([], three.reversed(), others.map(other => Glyph { ..other, width: 2 }))
+
+  // A row of 6 bytes in one list can become two padded lines, each of under 120.
+  input_size = [three, two].sum(list => glyphs.to_csv(Frozen.of(list)).size)
+  expect report_of(three, two).size <= 40 * input_size
+}
+
 test "the last line names the outvoted builder, unless it's the liar" {
   builds = lists_of([:good, :good, :short, :good, :good])
   expect verdict(simulation.run(builds, none, 0))
