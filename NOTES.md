@@ -32,6 +32,7 @@ With five builders, of which at most one lies, drops messages or sends them late
 - The report and the messages put quotes around a name or a label that isn't all ASCII, starts or ends
   with a space, has two spaces in a row, or starts with a quote. Between the quotes, `"` and `\` get a
   backslash, and a character beyond ASCII is its number, as in `"\u{410}"`. A release is never escaped.
+- A name that takes more than 80 characters to show sticks out of its column in the report.
 - A missing message, or one of the wrong kind, backs no list and counts as a vote of no. A message
   that arrives exactly at the deadline is late.
 - When there's a release, any honest builder that built another list is named, but not its glyphs.

@@ -5,6 +5,9 @@ import ./glyphs { shown }
 import ./protocol { BuilderId }
 import ./simulation { Run }
 
+// A longer name sticks out of its column, so that it can't add its length to every row.
+const max_name_column = 80
+
 // Returns the release as CSV, or else the glyphs that the honest builders built differently.
 pub fn outcome(run: Run) -> Text {
   proved require every builder in run.builders { glyphs.has_unique_names(builder.built) }
@@ -61,7 +64,8 @@ fn honest_builds(run: Run) -> List<Build> {
 }
 
 fn table_of(found: [Difference]) -> Text {
-  var rows: List<List<Text>> = [["glyph", "builders", "width", "outline"]]
+  var names: List<Text> = ["glyph"]
+  var rows: List<List<Text>> = [["builders", "width", "outline"]]
   for difference in found {
     for version in difference.versions {
       built: List<Text> = match version.glyph {
@@ -69,11 +73,23 @@ fn table_of(found: [Difference]) -> Text {
         none => ["missing"]
       }
 
-      rows.push([shown(difference.name), numbers(version.builders)] + built)
+      names.push(shown(difference.name))
+      rows.push([numbers(version.builders)] + built)
     }
   }
 
-  unicode.format_table(rows, [:left, :left, :right])
+  // The names are padded here, since format_table would pad them all to the longest.
+  var width = 0
+  for name in names {
+    if name.size <= max_name_column { width = max(width, name.size) }
+  }
+
+  var text = ""
+  for at, line in unicode.format_table(rows, [:left, :right]).lines() {
+    text.add("{names[at].pad_end(width)}  {line}\n")
+  }
+
+  text
 }
 
 fn numbers(builders: [BuilderId]) -> Text { builders.map(id => "{id + 1}").join(", ") }

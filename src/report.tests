@@ -137,8 +137,9 @@ test "wherever a name or a label is shown, what can be seen of it spells just th
   pieces: List<Piece>,
 ) {
   label = label_of(pieces) else return
-  table = report_of([glyph(label, outline: label)], []).lines()
-  expect read_label(table[1]) == label
+  expect read_label(report_of([glyph(label)], []).lines()[1]) == label
+
+  table = report_of([glyph("A", outline: label)], []).lines()
   expect read_label(table[1][table[0].size - "outline".size..]) == label
 
   other = glyph("{label}2")
