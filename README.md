@@ -26,7 +26,7 @@ Build it with `stet build`, which writes tmp/main. A build is a CSV file with th
     fontvote: builders 1, 2, 3, 4, 5 declined to publish
 
 The last line goes to standard error. The exit code is 0 for a release, 1 for none, 2 for a bad file
-or option, and 3 if the output couldn't be written.
+or option, and 3 if the output couldn't be written. If its reader goes away, as with `| head`, it's 141.
 
 `--liar N` makes one builder misbehave. Its file is the list that it wants published, and `--tactic`
 says how it goes about that. If that file is missing or isn't a valid build, there's a warning, and
@@ -104,9 +104,12 @@ simulation. All of them rely on the claims of Stet's libraries, such as its defi
 - Reading the options, including the default tactic and that `--seed` reaches the liar.
 - The report's layout and quoting, the last line, and the trace. The order of the report's rows is
   compared with a plain model, on four builds and on five.
+- That no two names or labels look alike in the report, and that its size is in proportion to the
+  builds'.
+- That each row of the trace follows from the messages that it shows.
 - That a release has LF line endings, and no needless quotes or zeros.
 - That each tactic does what the table says. "About half" is 40% to 60% of 400 seeds, for each
   message.
 - That the liar's messages arrive as it sent them, and that only the first one on time counts.
 - Size. The largest test has 262,140 glyphs in each build, and a vote on those takes about a second
-  and up to 400 MB.
+  and up to about 400 MB.
