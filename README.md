@@ -104,8 +104,8 @@ simulation. All of them rely on the claims of Stet's libraries, such as its defi
 - Reading the options, including the default tactic and that `--seed` reaches the liar.
 - The report's layout and quoting, the last line, and the trace. The order of the report's rows is
   compared with a plain model, on four builds and on five.
-- That no two names or labels look alike in the report, and that its size is in proportion to the
-  builds'.
+- That the report spells each name and label in visible ASCII, in a way that fits no other, and that
+  its size is in proportion to the builds'.
 - That each row of the trace follows from the messages that it shows.
 - That a release has LF line endings, and no needless quotes or zeros.
 - That each tactic does what the table says. "About half" is 40% to 60% of 400 seeds, for each
