@@ -28,6 +28,9 @@ Build it with `stet build`, which writes tmp/main. A build is a CSV file with th
 The last line goes to standard error. The exit code is 0 for a release, 1 for none, 2 for a bad file
 or option, and 3 if the output couldn't be written. If its reader goes away, as with `| head`, it's 141.
 
+The files have no size limit, and are read whole before the timed rounds. So one that never ends holds
+up the run, even if it's the liar's.
+
 `--liar N` makes one builder misbehave. Its file is the list that it wants published, and `--tactic`
 says how it goes about that. If that file is missing or isn't a valid build, there's a warning, and
 the vote goes on with an empty list in its place. `--seed N` varies the delays and the liar's choices.
