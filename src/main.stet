@@ -2,6 +2,7 @@
 import cli
 import io
 import system
+import ./audit
 import ./glyphs { GlyphList }
 import ./protocol { builder_count, per_builder }
 import ./report
@@ -22,6 +23,7 @@ data Options {
   tactic: Tactic?,       // how it misbehaves, which is split by default
   seed: Int = 0,         // chooses the delays, and the liar's moves
   trace: Bool,           // show each round on standard error
+  audit: Bool,           // print who built what and who broke the rules, in place of the outcome
 } where tactic is none or liar is not none, "--tactic needs a --liar"
 
 Options is cli.Cli {
@@ -102,11 +104,12 @@ fn hold_vote(options: Options) -> u8 {
       and seed == options.seed
   }
 
-  // All that's printed is that vote's outcome, and the exit code is 0 only for a release.
+  // All that's printed is that vote's outcome or its audit, and the exit code is 0 only for a
+  // release.
   claim if succeeds {
     any simulation.run returned run {
       io.printed() is some(text)
-        and report.is_outcome(text, run)
+        and (if options.audit { text == audit.of(run) } else { report.is_outcome(text, run) })
         and result == if run.release() is none { 1 } else { 0 }
     }
   }
@@ -116,7 +119,7 @@ fn hold_vote(options: Options) -> u8 {
   liar = options.liar.map(number => tactics.liar(number - 1, tactic, builds, options.seed))
   run = simulation.run(builds, liar, options.seed)
   if options.trace { io.print_error(trace.of(run)) }
-  print(report.outcome(run))
+  print(if options.audit { audit.of(run) } else { report.outcome(run) })
   exit_with(if run.release() is none { 1 } else { 0 }, report.verdict(run))
 }
 

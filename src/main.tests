@@ -132,6 +132,30 @@ test "the vote that's held is the one that the options ask for" (
   })
 }
 
+test "an audit is printed in place of the release or the report" with scenarios {
+  with_builds(() => {
+    expect run_command("good good good good good --audit").stdout
+      == "builders 1, 2, 3, 4, 5: 2 glyphs, published\n"
+    expect run_command("empty good good good empty --audit").stdout
+      == "builders 2, 3, 4: 2 glyphs\nbuilders 1, 5: 0 glyphs\n"
+  })
+}
+
+test "an audit changes neither the exit code nor anything on standard error" (
+  liar: (BuilderNumber, Tactic)?,
+  seed: Int,
+) with scenarios {
+  files = each("odd good good good wider", "good good good good odd", "good broken good good good")
+  lying = liar.map(((number, tactic)) => " --liar {number} --tactic {tactic.name}") else ""
+  command = "{files}{lying} --seed {seed} --trace"
+  with_builds(() => {
+    audited = run_command("{command} --audit")
+    expect run_command(command) is CommandResult { exit_code, stderr, .. }
+      and exit_code == audited.exit_code
+      and stderr == audited.stderr
+  })
+}
+
 test "a wrong command line is refused" with scenarios {
   arguments = each(
     "",

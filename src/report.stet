@@ -94,6 +94,6 @@ fn table_of(found: [Difference]) -> Text {
 
 fn numbers(builders: [BuilderId]) -> Text { builders.map(id => "{id + 1}").join(", ") }
 
-fn named(builders: [BuilderId]) -> Text {
+pub fn named(builders: [BuilderId]) -> Text {
   "{if builders.size == 1 { "builder" } else { "builders" }} {numbers(builders)}"
 }
