@@ -7,6 +7,14 @@ import ./simulation { RoundRecord, Run }
 // A list, and the builders that have it.
 pub data Holding { list: GlyphList, builders: List<BuilderId>, is_published: Bool }
 
+pub type Offense = silent | two_stories | false_echo
+
+// The rounds are counted from 0 here.
+pub data Charge { builder: BuilderId, offense: Offense, rounds: List<Size> }
+
+// An honest builder echoes a list that four sent to it, and three of those are honest.
+const min_echo_holders = 3
+
 const everyone = per_builder(id => id)
 
 // Returns each distinct list, with most builders first, and ties by lowest builder.
@@ -29,6 +37,39 @@ fn list_of(sender: BuilderId, run: Run) -> GlyphList? {
   heard = heard_from(sender, run.history[0], run)
   some(:build(list)) = heard[0] else return none
   if heard.all(message => message == heard[0]) { list } else { none }
+}
+
+// Returns one charge for each kind of offense that a builder committed.
+pub fn charges(run: Run) -> List<Charge> {
+  var found = List<Charge>()
+  for builder in everyone {
+    for offense in Offense.all {
+      var rounds = List<Size>()
+      for index, record in run.history {
+        if is_guilty(builder, offense, record, run) { rounds.push(index) }
+      }
+
+      if not rounds.is_empty() { found.push(Charge { builder, offense, rounds }) }
+    }
+  }
+
+  found
+}
+
+fn is_guilty(sender: BuilderId, offense: Offense, record: RoundRecord, run: Run) -> Bool {
+  // Only the king has to send in a ruling.
+  if record.round is :ruling(king) and king != sender { return false }
+
+  heard = heard_from(sender, record, run)
+  match offense {
+    :silent => heard.has(none)
+    :two_stories =>
+      heard.any(one => one is not none and heard.any(other => other is not none and other != one))
+    :false_echo => heard.any(message => {
+      message is some(:echo(some(list)))
+        and everyone.count(id => list_of(id, run) == list) < min_echo_holders
+    })
+  }
 }
 
 // Returns the message from this sender that counted, if any did, for each honest builder.

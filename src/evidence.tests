@@ -1,6 +1,7 @@
 import ./protocol { rounds }
 import ./samples { lists_of, Sample }
 import ./simulation { Liar, Move }
+import ./tactics { Tactic }
 
 fn good() -> GlyphList { Sample.good.list() }
 fn short() -> GlyphList { Sample.short.list() }
@@ -53,4 +54,86 @@ test "the liar has no list if even one honest builder didn't get it" {
 test "a list that three builders have is marked only if it was released" {
   expect holdings(simulation.run(lists_of([:short, :good, :good, :good, :short]), none, 0))
     .all(holding => not holding.is_published)
+}
+
+// The offenses and their rounds, when all the charges are against this builder.
+fn charges_against(builder: BuilderId, run: Run) -> List<(Offense, List<Size>)> {
+  expect charges(run).all(charge => charge.builder == builder)
+  charges(run).map(charge => (charge.offense, charge.rounds))
+}
+
+test "a liar that follows the rules isn't charged, whatever it tells itself" {
+  liar: BuilderId = each(0..5)
+  expect charges(run_with([], liar)) == []
+  expect charges(run_with(rounds.map(round => lie(round, liar, :echo(short()))), liar)) == []
+}
+
+test "a builder is judged only in the rounds where it must send" {
+  (liar, judged): (BuilderId, List<Size>) =
+    each((0, [0, 1, 2, 3, 4]), (1, [0, 1, 2, 4, 5]), (4, [0, 1, 2, 4]))
+  expect charges_against(liar, simulation.run([good(); 5], Liar { id: liar, moves: [] }, 0))
+    == [(:silent, judged)]
+
+  // Builder 1 rules both ways in the other king's round.
+  expect charges(run_with([lie(:ruling(1), 2, :vote(true)), lie(:ruling(1), 3, :vote(false))]))
+    == []
+}
+
+test "a late or wrong-kind message is silence, and not a second story or a false echo" {
+  expect charges_against(0, run_with([lie(:echoes, 1, :echo(short()), 100ms)])) == [(:silent, [1])]
+  expect charges_against(0, run_with([lie(:echoes, 1, :build(short()))])) == [(:silent, [1])]
+  expect charges_against(0, run_with([lie(:votes(1), 1, :echo(short()))])) == [(:silent, [4])]
+}
+
+test "only the first of two messages is evidence" {
+  truth = lie(:votes(0), 1, :vote(true))
+  expect charges(run_with([truth, lie(:votes(0), 1, :vote(false), 60ms)])) == []
+  expect charges_against(0, run_with([truth, lie(:votes(0), 1, :echo(none), 40ms)]))
+    == [(:silent, [2])]
+}
+
+test "an echo of no list counts, and can be a second story" {
+  expect charges(run_with(everyone.map(id => lie(:echoes, id, :echo(none))))) == []
+  expect charges_against(0, run_with([lie(:echoes, 1, :echo(none))])) == [(:two_stories, [1])]
+}
+
+test "one round can earn every charge" {
+  moves = [lie(:echoes, 1, :echo(short())), lie(:echoes, 2, :vote(true))]
+  expect charges_against(0, run_with(moves))
+    == [(:silent, [1]), (:two_stories, [1]), (:false_echo, [1])]
+}
+
+test "the liar is one of the three that make an echo true only if it has that list" {
+  builds = lists_of([:short, :short, :short, :good, :good])
+  forger = tactics.liar(0, :forge, builds, 0)
+  expect charges(simulation.run(builds, forger, 0)) == []
+
+  moves = forger.moves.filter(move => move.round is not :builds or move.receiver != 4)
+  expect charges_against(0, simulation.run(builds, Liar { id: 0, moves }, 0))
+    == [(:silent, [0]), (:false_echo, [1])]
+}
+
+test "no tactic gets an honest builder charged or misplaced, or the wrong list marked" (
+  samples: [Sample; 5],
+  liar: (BuilderId, Tactic)?,
+  seed: Int,
+) {
+  builds = lists_of(samples)
+  run = simulation.run(
+    builds,
+    liar.map(((id, tactic)) => tactics.liar(id, tactic, builds, seed)),
+    seed,
+  )
+  expect charges(run).all(charge => liar?.0 == charge.builder)
+
+  found = holdings(run)
+  for id in everyone.filter(id => liar?.0 != id) {
+    expect found.filter(holding => holding.builders.has(id)).map(holding => holding.list)
+      == [builds[id]]
+  }
+
+  for at, holding in found {
+    expect holding.is_published == (at == 0 and run.release() is not none)
+    if holding.is_published { expect holding.list == run.release() }
+  }
 }

@@ -135,9 +135,18 @@ test "the vote that's held is the one that the options ask for" (
 test "an audit is printed in place of the release or the report" with scenarios {
   with_builds(() => {
     expect run_command("good good good good good --audit").stdout
-      == "builders 1, 2, 3, 4, 5: 2 glyphs, published\n"
+      == "builders 1, 2, 3, 4, 5: 2 glyphs, published\nno misconduct seen\n"
     expect run_command("empty good good good empty --audit").stdout
-      == "builders 2, 3, 4: 2 glyphs\nbuilders 1, 5: 0 glyphs\n"
+      == "builders 2, 3, 4: 2 glyphs\nbuilders 1, 5: 0 glyphs\nno misconduct seen\n"
+  })
+}
+
+test "an audit's charges name the builder and the rounds" with scenarios {
+  with_builds(() => {
+    expect run_command("good good good good good --liar 2 --tactic silent --audit").stdout
+      == "builders 1, 3, 4, 5: 2 glyphs, published\nbuilder 2: silent in rounds 1, 2, 3, 5, 6\n"
+    expect run_command("good good odd good good --liar 3 --tactic forge --audit").stdout
+      .ends_with("\nbuilder 3: false echo in round 2\n")
   })
 }
 
