@@ -15,19 +15,28 @@ type BuildFiles = List<cli.File>
 
 type BuilderNumber = Int where 1 <= it <= builder_count
 
+const default_show = 5
+
 // Has five builders vote on their glyph lists. Prints the release, or else the glyphs that differed
 // and exits with 1.
 data Options {
-  builds: BuildFiles,    // one CSV file for each builder, with the columns glyph,width,outline
-  liar: BuilderNumber?,  // the builder that misbehaves
-  tactic: Tactic?,       // how it misbehaves, which is split by default
-  seed: Int = 0,         // chooses the delays, and the liar's moves
-  trace: Bool,           // show each round on standard error
-  audit: Bool,           // print who built what and who broke the rules, in place of the outcome
-} where tactic is none or liar is not none, "--tactic needs a --liar"
+  builds: BuildFiles,     // one CSV file for each builder, with the columns glyph,width,outline
+  liar: BuilderNumber?,   // the builder that misbehaves
+  tactic: Tactic?,        // how it misbehaves, which is split by default
+  seed: Int = 0,          // chooses the delays, and the liar's moves
+  trace: Bool,            // show each round on standard error
+  audit: Bool,            // print who built what and who broke the rules, in place of the outcome
+  show: audit.MaxShown?,  // how many glyphs the audit shows for each style, which is 5 by default
+}
+  where tactic is none or liar is not none, "--tactic needs a --liar",
+    show is none or audit, "--show needs --audit"
 
 Options is cli.Cli {
-  builds as "BUILD", liar as "--liar N", tactic as "--tactic", seed as "--seed N"
+  builds as "BUILD",
+  liar as "--liar N",
+  tactic as "--tactic",
+  seed as "--seed N",
+  show as "--show N"
 }
 
 // The ways that a run can fail. Each one holds the message for the user.
@@ -109,7 +118,11 @@ fn hold_vote(options: Options) -> u8 {
   claim if succeeds {
     any simulation.run returned run {
       io.printed() is some(text)
-        and (if options.audit { text == audit.of(run) } else { report.is_outcome(text, run) })
+        and (if options.audit {
+          text == audit.of(run, options.show else default_show)
+        } else {
+          report.is_outcome(text, run)
+        })
         and result == if run.release() is none { 1 } else { 0 }
     }
   }
@@ -119,7 +132,8 @@ fn hold_vote(options: Options) -> u8 {
   liar = options.liar.map(number => tactics.liar(number - 1, tactic, builds, options.seed))
   run = simulation.run(builds, liar, options.seed)
   if options.trace { io.print_error(trace.of(run)) }
-  print(if options.audit { audit.of(run) } else { report.outcome(run) })
+  max_shown = options.show else default_show
+  print(if options.audit { audit.of(run, max_shown) } else { report.outcome(run) })
   exit_with(if run.release() is none { 1 } else { 0 }, report.verdict(run))
 }
 

@@ -136,8 +136,15 @@ test "an audit is printed in place of the release or the report" with scenarios 
   with_builds(() => {
     expect run_command("good good good good good --audit").stdout
       == "builders 1, 2, 3, 4, 5: 2 glyphs, published\nno misconduct seen\n"
-    expect run_command("empty good good good empty --audit").stdout
-      == "builders 2, 3, 4: 2 glyphs\nbuilders 1, 5: 0 glyphs\nno misconduct seen\n"
+    expect run_command("empty good good good empty --audit --show 1").stdout == """
+      builders 2, 3, 4: 2 glyphs
+      builders 1, 5: 0 glyphs
+        no style: 0 changed, 2 missing, 0 extra
+          A: missing
+          and 1 more
+      no misconduct seen
+
+      """
   })
 }
 
@@ -175,6 +182,10 @@ test "a wrong command line is refused" with scenarios {
     "good good good good good --liar 1 --liar 2",
     "good good good good good --tactic forge",
     "good good good good good --liar 1 --tactic bribe",
+    "good good good good good --show 5",
+    "good good good good good --audit --show -1",
+    "good good good good good --audit --show 1.5",
+    "good good good good good --audit --show 1 --show 2",
   )
 
   with_builds(() => {

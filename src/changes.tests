@@ -1,0 +1,60 @@
+// There are few names and versions, so that generated lists often share them.
+table Name   | text: Str    | style: Str? {
+  plain      | "A"          | none
+  like_style | "Bold"       | none
+  bold_a     | "Bold/A"     | "Bold/"
+  bold_b     | "Bold/B"     | "Bold/"
+  nested     | "Bold/alt/a" | "Bold/"
+  thin       | "Thin/A"     | "Thin/"
+  bare_style | "Thin/"      | "Thin/"
+  rooted     | "/A"         | "/"
+}
+
+data Draft { name: Name, is_wider: Bool, is_redrawn: Bool }
+
+// A name that's drawn again is left out, as no build has one twice.
+fn list_of(drafts: [Draft]) -> GlyphList {
+  var glyphs = List<Glyph>()
+  for draft in drafts {
+    if glyphs.any(glyph => glyph.name == draft.name.text) { continue }
+    outline = if draft.is_redrawn { "y" } else { "x" }
+    glyphs.push(Glyph { name: draft.name.text, width: Int(draft.is_wider), outline })
+  }
+
+  Frozen.of(glyphs)
+}
+
+// A slow and plain version of `compare`, written from the ticket.
+
+fn expected_changes(first: [Glyph], other: [Glyph]) -> List<Change> {
+  var changes = List<Change>()
+  for glyph in first {
+    if other.has(glyph) { continue }
+    changes.push(match other.first_where(found => found.name == glyph.name) {
+      some(found) => Change { name: glyph.name, kind: :changed(glyph, found) }
+      none => Change { name: glyph.name, kind: :missing }
+    })
+  }
+
+  extras = other.filter(glyph => first.all(expected => expected.name != glyph.name))
+  changes + extras.map(glyph => Change { name: glyph.name, kind: :extra })
+}
+
+fn expected_style(change: Change) -> Text? {
+  name = Name.all.first_where(name => name.text == change.name) else panic("it's a drawn name")
+  name.style
+}
+
+fn expected_groups(changes: [Change]) -> List<(Text?, List<Change>)> {
+  var styles = List<Text?>()
+  for change in changes { styles.push_unique(expected_style(change)) }
+  styles.map(style => (style, changes.filter(change => expected_style(change) == style)))
+}
+
+test "the changes, their styles and their order match a plain model" (
+  first: List<Draft>,
+  other: List<Draft>,
+) {
+  expect compare(list_of(first), list_of(other)).by_style.map((style, changes) => (style, changes))
+    == expected_groups(expected_changes(list_of(first).value, list_of(other).value))
+}
