@@ -42,6 +42,10 @@ fn in_words(comparison: Comparison, max_shown: MaxShown) -> Text {
     }
   }
 
+  if comparison.moved > 0 {
+    text.add("  order: {comparison.moved.with_commas()} moved\n")
+  }
+
   text
 }
 

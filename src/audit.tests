@@ -58,3 +58,12 @@ test "a name, a style and a label are each quoted only if they need it" {
       `    " b/A": extra`,
     ]
 }
+
+test "the order comes last, and only if a glyph that both lists have must move" {
+  first = numbered("", 1002)
+  expect differences(first, first.reversed()) == ["  order: 1,001 moved"]
+  expect differences(first, first[1..] + [glyph("0", 2)])
+    == ["  no style: 1 changed, 0 missing, 0 extra", "    0: width 2, not 1", "  order: 1 moved"]
+  expect differences(first, [glyph("new")] + first[1..], 0)
+    == ["  no style: 0 changed, 1 missing, 1 extra", "    and 2 more"]
+}

@@ -7,6 +7,7 @@ pub data Change { name: Text, kind: Kind }
 
 pub data Comparison {
   by_style: Map<Text?, List<Change>>,  // In the order of each style's first change.
+  moved: Size,  // The fewest moves that put the glyphs that both lists have in the first's order.
 }
 
 // Where each glyph is in a list, in the list's order.
@@ -16,7 +17,10 @@ pub fn compare(first: GlyphList, other: GlyphList) -> Comparison {
   first_places = places_in(first)
   other_places = places_in(other)
   changes = changes_between(first, first_places, other, other_places)
-  Comparison { by_style: changes.group_by(change => style_of(change.name)) }
+  Comparison {
+    by_style: changes.group_by(change => style_of(change.name)),
+    moved: moves_to_sort(other_places.filter_map((name, _) => first_places.get(name))),
+  }
 }
 
 fn places_in(list: GlyphList) -> Places {
@@ -54,3 +58,16 @@ fn changes_between(
 
 // A style is the name up to and including its first slash.
 fn style_of(name: Str) -> Text? { name.find('/').map(at => copy name[..=at]) }
+
+// The places that stay put have to be in rising order already, so all but the longest rising
+// subsequence are moved. Patience sorting finds its length in n log n steps.
+fn moves_to_sort(places: [Size]) -> Size {
+  // For each length, the lowest place that ends a rising subsequence that long.
+  var lowest_ends = List<Size>()
+  for place in places {
+    length = lowest_ends.partition_point(end => end < place)
+    if length == lowest_ends.size { lowest_ends.push(place) } else { lowest_ends[length] = place }
+  }
+
+  places.size - lowest_ends.size
+}

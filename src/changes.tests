@@ -58,3 +58,38 @@ test "the changes, their styles and their order match a plain model" (
   expect compare(list_of(first), list_of(other)).by_style.map((style, changes) => (style, changes))
     == expected_groups(expected_changes(list_of(first).value, list_of(other).value))
 }
+
+// Tries every way to leave some of the names where they are.
+fn most_that_can_stay(names: [Text], order: [Text]) -> Int {
+  name = names.first() else return 0
+  if_moved = most_that_can_stay(names[1..], order)
+  at = order.find(name) else return if_moved
+  max(if_moved, 1 + most_that_can_stay(names[1..], order[at + 1..]))
+}
+
+test "the number moved matches a plain model" (first: List<Draft>, other: List<Draft>) {
+  order = list_of(first).value.map(glyph => glyph.name)
+  in_both = list_of(other).value.map(glyph => glyph.name).filter(name => order.has(name))
+  expect compare(list_of(first), list_of(other)).moved
+    == in_both.size - most_that_can_stay(in_both, order)
+}
+
+// This knows nothing of subsequences. It makes the moves, and notes when it first meets each order.
+test "every order of six glyphs takes just the number of moves that's given" {
+  sorted: List<Size> = [0, 1, 2, 3, 4, 5]
+  var moves = Map.of_pairs([(sorted, 0)])
+  for count in 1..sorted.size {
+    for order in moves.keys() {
+      for from in 0..order.size {
+        for to in 0..order.size {
+          var next = copy order
+          next.insert(to, next.remove(from))
+          _ = moves.get_or_insert(next, count)
+        }
+      }
+    }
+  }
+
+  expect moves.size == 720
+  for order, count in moves { expect moves_to_sort(order) == count }
+}
