@@ -233,3 +233,181 @@ test "an honest builder's bad file stops the run, even when there's a liar" with
       == CommandResult { exit_code: 2, stderr: "fontvote: missing: no such file or folder\n" }
   })
 }
+
+// The audit's worked examples, as its ticket gave them.
+
+const family: List<Text> = [
+  "Regular/space,250,blank", "Regular/A,640,9f2c41", "Regular/g,530,77b0de",
+  "Regular/ampersand,710,c01a55", "Bold/space,260,blank", "Bold/A,690,4e81f3", "Bold/g,575,d93a07",
+  "Bold/ampersand,765,2b6c9e",
+]
+
+fn with_families(scene: fn()) {
+  letters = "ABCDEFG".chars.list()
+  builds: List<(Text, List<Text>)> = [
+    ("good.csv", family),
+    ("stale.csv", family[..6] + ["Bold/g,570,5a1f88"]),
+    ("forged.csv", family.map(row => row.replace("9f2c41", "bad0bad"))),
+    ("none.csv", []),
+    ("one.csv", ["A,600,a"]),
+    (
+      "x.csv",
+      [".notdef,500,box", "Bold/A,690,a1", "Léger/A,600,l1", "Bold/B,1200,b1", "Bold/alt/a,510,c1"],
+    ),
+    (
+      "y.csv",
+      [
+        "Thin/A,580,t1", "Bold/B,1210,b1", "Bold/alt/a,510,c1 ", "Léger/A,600,l2", "Bold/C,700,d1",
+        "Bold/A,690,a1",
+      ],
+    ),
+    (
+      "z.csv",
+      ["Bold/A,690,a1", "Léger/A,600,l1", "Bold/B,1200,b1", "Bold/alt/a,510,c1", ".notdef,500,box"],
+    ),
+    ("old.csv", letters.map(letter => "Bold/{letter},600,o{letter}") + ["Thin/A,500,t"]),
+    ("new.csv", letters.map(letter => "Bold/{letter},601,o{letter}") + ["Thin/A,500,t"]),
+  ]
+
+  files = builds.map(((name, rows)) => (name, concat(["glyph,width,outline\n", rows.join("\n")])))
+  scenarios.run(main, autostart: false, files: files.map(x => (x.0[..], x.1[..])), scene)
+}
+
+fn expect_audit(arguments: Str, exit_code: u8, expected: Str) {
+  with_families(() => {
+    result = run_command(arguments)
+    expect result.stdout == expected
+    expect result.exit_code == exit_code
+    expect result.stderr.contains(if exit_code == 0 { "published" } else { "declined" })
+  })
+}
+
+test "an audit shows what an outvoted builder built" with scenarios {
+  expected = """
+    builders 1, 2, 3, 4: 8 glyphs, published
+    builder 5: 7 glyphs
+      Bold/: 1 changed, 1 missing, 0 extra
+        Bold/g: width 570, not 575; outline 5a1f88, not d93a07
+        Bold/ampersand: missing
+    no misconduct seen
+
+    """
+  expect_audit("good.csv good.csv good.csv good.csv stale.csv --audit", 0, expected)
+}
+
+test "an audit tells a lying machine from a bad build" with scenarios {
+  expected = """
+    builders 2, 3, 4: 8 glyphs, published
+    builder 5: 7 glyphs
+      Bold/: 1 changed, 1 missing, 0 extra
+        Bold/g: width 570, not 575; outline 5a1f88, not d93a07
+        Bold/ampersand: missing
+    builder 1: two stories in rounds 1, 2, 3, 4, 5
+    builder 1: false echo in round 2
+
+    """
+  expect_audit("forged.csv good.csv good.csv good.csv stale.csv --liar 1 --audit", 0, expected)
+}
+
+test "an audit shows a forger's list and its false echo" with scenarios {
+  expected = """
+    builders 1, 2, 4, 5: 8 glyphs, published
+    builder 3: 8 glyphs
+      Regular/: 1 changed, 0 missing, 0 extra
+        Regular/A: outline bad0bad, not 9f2c41
+    builder 3: false echo in round 2
+
+    """
+  expect_audit(
+    "good.csv good.csv forged.csv good.csv good.csv --liar 3 --tactic forge --audit",
+    0,
+    expected,
+  )
+}
+
+test "an audit of a silent liar with no file can show just the counts" with scenarios {
+  expected = """
+    builders 3, 4, 5: 1 glyph
+    builder 1: 0 glyphs
+      no style: 0 changed, 1 missing, 0 extra
+        and 1 more
+    builder 2: silent in rounds 1, 2, 3, 5, 6
+
+    """
+  expect_audit(
+    "none.csv crashed.csv one.csv one.csv one.csv --liar 2 --tactic silent --audit --show 0",
+    1,
+    expected,
+  )
+}
+
+test "an audit compares three lists by style and by order" with scenarios {
+  expected = """
+    builders 2, 5: 5 glyphs
+    builders 3, 4: 6 glyphs
+      no style: 0 changed, 1 missing, 0 extra
+        .notdef: missing
+      "L\\u\{e9\}ger/": 1 changed, 0 missing, 0 extra
+        "L\\u\{e9\}ger/A": outline l2, not l1
+      Bold/: 2 changed, 0 missing, 1 extra
+        Bold/B: width 1210, not 1200
+        Bold/alt/a: outline "c1 ", not c1
+        Bold/C: extra
+      Thin/: 0 changed, 0 missing, 1 extra
+        Thin/A: extra
+      order: 2 moved
+    builder 1: 5 glyphs
+      order: 1 moved
+    no misconduct seen
+
+    """
+  expect_audit("z.csv x.csv y.csv y.csv x.csv --audit", 1, expected)
+}
+
+test "an audit shows five glyphs of a style, and doesn't charge a liar that kept the rules"
+    with scenarios {
+  expected = """
+    builders 3, 4, 5: 8 glyphs
+    builders 1, 2: 8 glyphs
+      Bold/: 7 changed, 0 missing, 0 extra
+        Bold/A: width 600, not 601
+        Bold/B: width 600, not 601
+        Bold/C: width 600, not 601
+        Bold/D: width 600, not 601
+        Bold/E: width 600, not 601
+        and 2 more
+    no misconduct seen
+
+    """
+  expect_audit(
+    "old.csv old.csv new.csv new.csv new.csv --liar 5 --tactic forge --audit",
+    1,
+    expected,
+  )
+}
+
+test "an audit gives a babbler all three charges" with scenarios {
+  expected = """
+    builders 2, 3, 4: 8 glyphs
+    builder 5: 7 glyphs
+      Bold/: 1 changed, 1 missing, 0 extra
+        Bold/g: width 570, not 575; outline 5a1f88, not d93a07
+        and 1 more
+    builder 1: silent in rounds 1, 2, 3, 4, 5
+    builder 1: two stories in rounds 2, 3
+    builder 1: false echo in round 2
+
+    """
+  expect_audit(
+    "good.csv good.csv good.csv good.csv stale.csv --liar 1 --tactic babble --seed 1 --audit --show 1",
+    1,
+    expected,
+  )
+}
+
+test "--show is refused without --audit" with scenarios {
+  with_families(() => {
+    expect run_command("good.csv good.csv good.csv good.csv stale.csv --show 3")
+      == CommandResult { exit_code: 2, stderr: "fontvote: --show needs --audit (see --help)\n" }
+  })
+}
