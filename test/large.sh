@@ -30,3 +30,21 @@ code=0
 "$PROGRAM" good good good wider wider > out || code=$?
 [ "$code" = 1 ]
 [ "$(wc -l < out)" -eq $((1 + 2 * 4 * 65535)) ]
+
+# Audits lists whose glyphs are all wider, shuffled, reversed, or each in a style of its own. The
+# shuffle deals them into 510 piles of 514 and stacks those backward, so at most 514 can stay put.
+awk 'NR == 1 { print; next } { rows[NR - 2] = $0 } END {
+  for (column = 509; column >= 0; column--) for (i = column; i < NR - 1; i += 510) print rows[i]
+}' good > shuffled
+awk 'NR == 1 { print; next } { rows[NR] = $0 } END { for (i = NR; i > 1; i--) print rows[i] }' \
+  good > reversed
+sed '2,$s|/\([^,]*\)|-\1/a|' good > restyled
+
+code=0
+timeout 60 "$PROGRAM" good wider shuffled reversed restyled --audit > out || code=$?
+[ "$code" = 1 ]
+[ "$(grep -c '^  style./: 65,535 changed, 0 missing, 0 extra$' out)" -eq 4 ]
+[ "$(grep -c '^  style./: 0 changed, 65,535 missing, 0 extra$' out)" -eq 4 ]
+[ "$(grep -c '^    and 65,530 more$' out)" -eq 8 ]
+[ "$(grep -c '/: 0 changed, 0 missing, 1 extra$' out)" -eq $((4 * 65535)) ]
+[ "$(grep 'order:' out)" = "$(printf '  order: %s moved\n' 261,626 262,139)" ]
