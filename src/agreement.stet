@@ -89,6 +89,29 @@ pub spec fn is_faithful(
   }
 }
 
+// What an audit can rely on. Everyone has the same message from an honest builder, of the kind that
+// the round calls for. It's that builder's own build, or an echo of no list or of a popular one.
+pub spec fn Setup.is_heard_truly(self, inboxes: Inboxes, round: Round) -> Bool {
+  every receiver in 0..builder_count {
+    @every_honest(sender => {
+      message = inboxes[receiver].messages[sender]
+      message == inboxes[0].messages[sender] and match round {
+        :builds => message is some(:build(list)) and list == @builds[sender]
+        :echoes => message is some(:echo(list)) and @is_none_or_popular(list)
+        :votes(_) => message is some(:vote(_))
+        :ruling(king) => sender != king or message is some(:vote(_))
+      }
+    })
+  }
+}
+
+pub proof fn round_is_heard_truly(setup: Setup, done: Int, before: Builders, inboxes: Inboxes) {
+  require 0 <= done < rounds.size, setup.holds_after(done, before)
+  require is_faithful(inboxes, rounds[done], before, setup.liar)
+
+  claim setup.is_heard_truly(inboxes, rounds[done]) by { cases done }
+}
+
 pub proof fn round_makes_progress(
   setup: Setup,
   done: Int,

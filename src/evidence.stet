@@ -1,7 +1,7 @@
 // What the honest builders can tell about each builder, from just the messages that counted for
 // them. Nothing here looks at what a builder was given to build, or at what the liar heard.
 import ./glyphs { GlyphList }
-import ./protocol { BuilderId, Message, per_builder, Round }
+import ./protocol { builder_count, BuilderId, how_many, Message, per_builder, Round }
 import ./simulation { RoundRecord, Run }
 
 // A list, and the builders that have it.
@@ -19,21 +19,64 @@ const everyone = per_builder(id => id)
 
 // Returns each distinct list, with most builders first, and ties by lowest builder.
 pub fn holdings(run: Run) -> List<Holding> {
-  lists = per_builder(id => list_of(id, run))
+  // Each list that some builder has is there once, with just the builders that have it.
+  claim every holding in result { is_true(holding, run) }
+  claim every id in 0..builder_count { is_listed(id, result, run) }
+  claim result.all_distinct(holding => holding.list)
+
+  // An honest builder is under the list that it built, and no other.
+  claim every id in 0..builder_count {
+    if run.is_honest(id) {
+      (any holding in result { holding.builders.has(id) }) and every holding in result {
+        holding.builders.has(id) == (holding.list == run.builders[id].built)
+      }
+    }
+  }
+
+  // Just the released list is marked, and it comes first.
+  claim every at, holding in result {
+    holding.is_published == (at == 0 and run.release() is not none)
+  }
+
+  claim if run.release() is some(list) { result.size > 0 and result[0].list == list }
+
   var found = List<Holding>()
-  for id in everyone {
-    list = lists[id] else continue
+  for id in 0..builder_count {
+    invariant every holding in found { is_true(holding, run) }
+    invariant found.all_distinct(holding => holding.list)
+    invariant every done in 0..id { is_listed(done, found, run) }
+
+    list = list_of(id, run) else continue
     if found.any(holding => holding.list == list) { continue }
-    builders = everyone.filter(other => lists[other] == list)
+    builders = holders_of(list, run)
     found.push(Holding { list, builders, is_published: run.release() == list })
   }
 
   // The sort is stable, so ties stay in the order of their lowest builders.
-  found.sorted_by(holding => -holding.builders.size)
+  found.sort_by(holding => -holding.builders.size)
+  proof honest_builders_have_their_builds(run)
+  prove every holding in found { is_true(holding, run) }
+  prove found.all_distinct(holding => holding.list)
+  prove every id in 0..builder_count {
+    not run.is_honest(id) or any holding in found { holding.list == run.builders[id].built }
+  }
+
+  prove every holding in found { found[0].builders.size >= holding.builders.size }
+  proof release_comes_first(found, run)
+  found
+}
+
+fn holders_of(list: GlyphList, run: Run) -> List<BuilderId> {
+  claim result.size == holder_count(list, run)
+  claim every id in 0..builder_count { result.has(id) == has_list(id, list, run) }
+
+  everyone.filter(id => list_of(id, run) == list)
 }
 
 // A builder has a list if every honest builder got that same list from it in the first round.
 fn list_of(sender: BuilderId, run: Run) -> GlyphList? {
+  claim every list: GlyphList { (result == list) == has_list(sender, list, run) }
+
   heard = heard_from(sender, run.history[0], run)
   some(:build(list)) = heard[0] else return none
   if heard.all(message => message == heard[0]) { list } else { none }
@@ -41,22 +84,55 @@ fn list_of(sender: BuilderId, run: Run) -> GlyphList? {
 
 // Returns one charge for each kind of offense that a builder committed.
 pub fn charges(run: Run) -> List<Charge> {
+  claim every charge in result { not run.is_honest(charge.builder) }
+
+  // Each charge has just the rounds that the evidence shows, and no offense goes uncharged.
+  claim every charge in result { is_proved(charge, run) }
+  claim every builder in 0..builder_count {
+    every offense: Offense { is_answered(builder, offense, result, run) }
+  }
+
   var found = List<Charge>()
-  for builder in everyone {
-    for offense in Offense.all {
-      var rounds = List<Size>()
-      for index, record in run.history {
-        if is_guilty(builder, offense, record, run) { rounds.push(index) }
+  for builder in 0..builder_count {
+    invariant every charge in found { is_proved(charge, run) }
+    invariant every done in 0..builder {
+      every offense: Offense { is_answered(done, offense, found, run) }
+    }
+
+    for at, offense in Offense.all {
+      invariant every charge in found { is_proved(charge, run) }
+      invariant every done in 0..builder {
+        every other: Offense { is_answered(done, other, found, run) }
       }
 
+      invariant every done in Offense.all[..at] { is_answered(builder, done, found, run) }
+
+      rounds = guilty_rounds(builder, offense, run)
       if not rounds.is_empty() { found.push(Charge { builder, offense, rounds }) }
     }
+  }
+
+  prove every charge in found { not run.is_honest(charge.builder) } by {
+    honest_builders_are_innocent(charge.builder, charge.offense, charge.rounds[0], run)
   }
 
   found
 }
 
+fn guilty_rounds(builder: BuilderId, offense: Offense, run: Run) -> List<Size> {
+  claim are_rounds_of(result, builder, offense, run)
+
+  var rounds = List<Size>()
+  for index, record in run.history {
+    if is_guilty(builder, offense, record, run) { rounds.push(index) }
+  }
+
+  rounds
+}
+
 fn is_guilty(sender: BuilderId, offense: Offense, record: RoundRecord, run: Run) -> Bool {
+  claim result == shows_offense(sender, offense, record, run) by { cases offense }
+
   // Only the king has to send in a ruling.
   if record.round is :ruling(king) and king != sender { return false }
 
@@ -66,14 +142,24 @@ fn is_guilty(sender: BuilderId, offense: Offense, record: RoundRecord, run: Run)
     :two_stories =>
       heard.any(one => one is not none and heard.any(other => other is not none and other != one))
     :false_echo => heard.any(message => {
-      message is some(:echo(some(list)))
-        and everyone.count(id => list_of(id, run) == list) < min_echo_holders
+      message is some(:echo(some(list))) and holders_of(list, run).size < min_echo_holders
     })
   }
 }
 
 // Returns the message from this sender that counted, if any did, for each honest builder.
 fn heard_from(sender: BuilderId, record: RoundRecord, run: Run) -> List<Message?> {
+  claim result.size > 0
+  claim every receiver in 0..builder_count {
+    if run.is_honest(receiver) { result.has(counted(sender, receiver, record)) }
+  }
+
+  claim every message in result {
+    any receiver in 0..builder_count {
+      run.is_honest(receiver) and message == counted(sender, receiver, record)
+    }
+  }
+
   everyone.filter(id => run.is_honest(id)).map(receiver => {
     message = try record.inboxes[receiver].messages[sender]
     if is_right_kind(message, record.round) { message } else { none }
@@ -86,4 +172,101 @@ fn is_right_kind(message: Message, round: Round) -> Bool {
     :echoes => message is :echo(_)
     :votes(_) | :ruling(_) => message is :vote(_)
   }
+}
+
+// The rest of this file says what the evidence shows, and why it can't harm an honest builder.
+
+spec fn counted(sender: BuilderId, receiver: BuilderId, record: RoundRecord) -> Message? {
+  message = record.inboxes[receiver].messages[sender]
+  match (record.round, message) {
+    (:builds, some(:build(_))) | (:echoes, some(:echo(_))) => message
+    (:votes(_) | :ruling(_), some(:vote(_))) => message
+    else => none
+  }
+}
+
+spec fn has_list(id: BuilderId, list: GlyphList, run: Run) -> Bool {
+  every receiver in 0..builder_count {
+    run.liar == receiver or run.history[0].inboxes[receiver].messages[id] == :build(list)
+  }
+}
+
+spec fn holder_count(list: GlyphList, run: Run) -> Int { how_many(id => has_list(id, list, run)) }
+
+spec fn is_true(holding: Holding, run: Run) -> Bool {
+  holding.builders.size == holder_count(holding.list, run)
+    and holding.builders.size > 0
+    and (every id in 0..builder_count {
+      holding.builders.has(id) == has_list(id, holding.list, run)
+    })
+    and holding.is_published == (run.release() == holding.list)
+}
+
+spec fn is_listed(id: BuilderId, found: [Holding], run: Run) -> Bool {
+  every list: GlyphList {
+    if has_list(id, list, run) {
+      any holding in found { holding.list == list }
+    }
+  }
+}
+
+proof fn honest_builders_have_their_builds(run: Run) {
+  claim every id in 0..builder_count {
+    if run.is_honest(id) { has_list(id, run.builders[id].built, run) }
+  }
+}
+
+// Three of the five builders have the release, so no other list can have as many.
+proof fn release_comes_first(found: [Holding], run: Run) {
+  require every holding in found { is_true(holding, run) }
+  require every holding in found { found[0].builders.size >= holding.builders.size }
+  require every id in 0..builder_count {
+    not run.is_honest(id) or any holding in found { holding.list == run.builders[id].built }
+  }
+
+  claim if run.release() is some(list) { found.size > 0 and found[0].list == list }
+
+  list = run.release() else return
+  honest_builders_have_their_builds(run)
+  prove holder_count(list, run) >= 3
+  prove any holding in found { holding.list == list }
+  prove holder_count(found[0].list, run) >= 3
+}
+
+spec fn shows_offense(sender: BuilderId, offense: Offense, record: RoundRecord, run: Run) -> Bool {
+  must_send = record.round is not :ruling(_) or record.round is :ruling(king) and king == sender
+  must_send and any receiver in 0..builder_count {
+    message = counted(sender, receiver, record)
+    run.liar != receiver and match offense {
+      :silent => message is none
+      :two_stories => message is not none and any other in 0..builder_count {
+        run.liar != other and counted(sender, other, record) is some(story) and message != story
+      }
+      :false_echo => message is some(:echo(some(list))) and holder_count(list, run) < 3
+    }
+  }
+}
+
+spec fn are_rounds_of(rounds: [Size], builder: BuilderId, offense: Offense, run: Run) -> Bool {
+  (every index in rounds { index < run.history.size }) and every index, record in run.history {
+    rounds.has(index) == shows_offense(builder, offense, record, run)
+  }
+}
+
+spec fn is_proved(charge: Charge, run: Run) -> Bool {
+  charge.rounds.size > 0 and are_rounds_of(charge.rounds, charge.builder, charge.offense, run)
+}
+
+spec fn is_answered(builder: BuilderId, offense: Offense, found: [Charge], run: Run) -> Bool {
+  are_rounds_of([], builder, offense, run)
+    or any charge in found { charge.builder == builder and charge.offense == offense }
+}
+
+proof fn honest_builders_are_innocent(id: BuilderId, offense: Offense, index: Size, run: Run) {
+  require index < run.history.size
+  claim if run.is_honest(id) { not shows_offense(id, offense, run.history[index], run) } by {
+    cases offense
+  }
+
+  honest_builders_have_their_builds(run)
 }

@@ -2,7 +2,9 @@
 part delivery
 
 import random
-import ./agreement { is_faithful, last_round_decides, round_makes_progress, Setup }
+import ./agreement {
+  is_faithful, last_round_decides, round_is_heard_truly, round_makes_progress, Setup,
+}
 import ./builder { Builder, Builders, follows_rules }
 import ./glyphs { GlyphList }
 import ./network { Network, Packet }
@@ -42,6 +44,22 @@ pub type Run {
       @is_honest(one) and @is_honest(other) and @builders[one].built != @builders[other].built
     }
   }
+
+  // The history has every round in order, and each honest builder's messages as it sent them.
+  claim @history.size == rounds.size and is_true_history(@history, @setup())
+
+  // At least three honest builders built a release.
+  claim if @release() is some(list) { @setup().support(list) >= 3 }
+
+pub spec fn Run.setup(self) -> Setup {
+  Setup { builds: per_builder(id => @builders[id].built), liar: @liar }
+}
+
+pub spec fn is_true_history(history: [RoundRecord], setup: Setup) -> Bool {
+  history.size <= rounds.size and every index, record in history {
+    record.round == rounds[index] and setup.is_heard_truly(record.inboxes, record.round)
+  }
+}
 
 pub fn Run.is_honest(self, id: BuilderId) -> Bool { @liar != id }
 
@@ -91,10 +109,13 @@ pub fn run(builds: Builds, liar: Liar?, seed: Int) -> Run {
     // The builders draw closer with each round.
     invariant setup.holds_after(index, builders)
 
+    invariant history.size == index and is_true_history(history, setup)
+
     // Only the liar's packets outlast a round.
     invariant every packet in network.in_flight { liar?.id == packet.sender }
 
     inboxes = exchange(builders, liar, round, round_length * index, edit network, edit rng)
+    proof round_is_heard_truly(setup, index, builders, inboxes)
     spec before = builders
     end_round(edit builders, inboxes)
     proof round_makes_progress(setup, index, before, inboxes, builders)
@@ -104,6 +125,7 @@ pub fn run(builds: Builds, liar: Liar?, seed: Int) -> Run {
   }
 
   proof last_round_decides(setup, builders, if liar?.id != 0 { 0 } else { 1 })
+  prove per_builder(id => builders[id].built) == builds
   Run { builders, liar: liar?.id, history }
 }
 
