@@ -113,6 +113,13 @@ fn hold_vote(options: Options) -> u8 {
       and seed == options.seed
   }
 
+  // The liar's moves follow from the tactic, the builds and the seed, so an audit can't sway them.
+  claim before simulation.run(builds, liar, seed) {
+    liar == options.liar.map(
+      number => tactics.liar(number - 1, options.tactic else :split, builds, seed)
+    )
+  }
+
   // All that's printed is that vote's outcome or its audit, and the exit code is 0 only for a
   // release.
   claim if succeeds {
