@@ -109,7 +109,7 @@ pub proof fn round_is_heard_truly(setup: Setup, done: Int, before: Builders, inb
   require 0 <= done < rounds.size, setup.holds_after(done, before)
   require is_faithful(inboxes, rounds[done], before, setup.liar)
 
-  claim setup.is_heard_truly(inboxes, rounds[done]) by { cases done }
+  claim setup.is_heard_truly(inboxes, rounds[done])
 }
 
 pub proof fn round_makes_progress(

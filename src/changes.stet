@@ -48,14 +48,7 @@ fn places_in(list: GlyphList) -> Places {
   claim are_places_in(result, list)
 
   var places = Places()
-  for at, glyph in list.value {
-    invariant every name: Text {
-      places.get(name) == list.value[..at].find_where(earlier => earlier.name == name)
-    }
-
-    _ = places.get_or_insert(glyph.name, at)
-  }
-
+  for at, glyph in list.value { _ = places.get_or_insert(glyph.name, at) }
   places
 }
 

@@ -43,7 +43,6 @@ pub fn holdings(run: Run) -> List<Holding> {
   var found = List<Holding>()
   for id in 0..builder_count {
     invariant every holding in found { is_true(holding, run) }
-    invariant found.all_distinct(holding => holding.list)
     invariant every done in 0..id { is_listed(done, found, run) }
 
     list = list_of(id, run) else continue
@@ -55,13 +54,11 @@ pub fn holdings(run: Run) -> List<Holding> {
   // The sort is stable, so ties stay in the order of their lowest builders.
   found.sort_by(holding => -holding.builders.size)
   proof honest_builders_have_their_builds(run)
-  prove every holding in found { is_true(holding, run) }
   prove found.all_distinct(holding => holding.list)
   prove every id in 0..builder_count {
     not run.is_honest(id) or any holding in found { holding.list == run.builders[id].built }
   }
 
-  prove every holding in found { found[0].builders.size >= holding.builders.size }
   proof release_comes_first(found, run)
   found
 }
@@ -84,28 +81,25 @@ fn list_of(sender: BuilderId, run: Run) -> GlyphList? {
 
 // Returns one charge for each kind of offense that a builder committed.
 pub fn charges(run: Run) -> List<Charge> {
+  // An honest builder is never charged.
   claim every charge in result { not run.is_honest(charge.builder) }
 
   // Each charge has just the rounds that the evidence shows, and no offense goes uncharged.
-  claim every charge in result { is_proved(charge, run) }
+  claim every charge in result { is_founded(charge, run) }
   claim every builder in 0..builder_count {
-    every offense: Offense { is_answered(builder, offense, result, run) }
+    every offense: Offense { is_charged_if_guilty(builder, offense, result, run) }
   }
 
   var found = List<Charge>()
   for builder in 0..builder_count {
-    invariant every charge in found { is_proved(charge, run) }
-    invariant every done in 0..builder {
-      every offense: Offense { is_answered(done, offense, found, run) }
-    }
+    invariant every charge in found { is_founded(charge, run) }
 
     for at, offense in Offense.all {
-      invariant every charge in found { is_proved(charge, run) }
       invariant every done in 0..builder {
-        every other: Offense { is_answered(done, other, found, run) }
+        every other: Offense { is_charged_if_guilty(done, other, found, run) }
       }
 
-      invariant every done in Offense.all[..at] { is_answered(builder, done, found, run) }
+      invariant every done in Offense.all[..at] { is_charged_if_guilty(builder, done, found, run) }
 
       rounds = guilty_rounds(builder, offense, run)
       if not rounds.is_empty() { found.push(Charge { builder, offense, rounds }) }
@@ -131,7 +125,7 @@ fn guilty_rounds(builder: BuilderId, offense: Offense, run: Run) -> List<Size> {
 }
 
 fn is_guilty(sender: BuilderId, offense: Offense, record: RoundRecord, run: Run) -> Bool {
-  claim result == shows_offense(sender, offense, record, run) by { cases offense }
+  claim result == shows_offense(sender, offense, record, run)
 
   // Only the king has to send in a ruling.
   if record.round is :ruling(king) and king != sender { return false }
@@ -229,8 +223,6 @@ proof fn release_comes_first(found: [Holding], run: Run) {
   list = run.release() else return
   honest_builders_have_their_builds(run)
   prove holder_count(list, run) >= 3
-  prove any holding in found { holding.list == list }
-  prove holder_count(found[0].list, run) >= 3
 }
 
 spec fn shows_offense(sender: BuilderId, offense: Offense, record: RoundRecord, run: Run) -> Bool {
@@ -253,20 +245,25 @@ spec fn are_rounds_of(rounds: [Size], builder: BuilderId, offense: Offense, run:
   }
 }
 
-spec fn is_proved(charge: Charge, run: Run) -> Bool {
+spec fn is_founded(charge: Charge, run: Run) -> Bool {
   charge.rounds.size > 0 and are_rounds_of(charge.rounds, charge.builder, charge.offense, run)
 }
 
-spec fn is_answered(builder: BuilderId, offense: Offense, found: [Charge], run: Run) -> Bool {
+spec fn is_charged_if_guilty(
+  builder: BuilderId,
+  offense: Offense,
+  found: [Charge],
+  run: Run,
+) -> Bool {
   are_rounds_of([], builder, offense, run)
     or any charge in found { charge.builder == builder and charge.offense == offense }
 }
 
+// Everyone has the same message from an honest builder, and its echo is of a list that three honest
+// builders built, and so have.
 proof fn honest_builders_are_innocent(id: BuilderId, offense: Offense, index: Size, run: Run) {
   require index < run.history.size
-  claim if run.is_honest(id) { not shows_offense(id, offense, run.history[index], run) } by {
-    cases offense
-  }
+  claim if run.is_honest(id) { not shows_offense(id, offense, run.history[index], run) }
 
   honest_builders_have_their_builds(run)
 }
