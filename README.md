@@ -50,6 +50,46 @@ king settles it:
 
     $ ../tmp/main forged.csv good.csv good.csv good.csv stale.csv --liar 1 --trace
 
+## Auditing a vote
+
+`--audit` holds the same vote, with the same exit code and standard error. In place of the release or
+the report, it prints who built what and who broke the rules:
+
+    $ ../tmp/main forged.csv good.csv good.csv good.csv stale.csv --liar 1 --audit
+    builders 2, 3, 4: 8 glyphs, published
+    builder 5: 7 glyphs
+      Bold/: 1 changed, 1 missing, 0 extra
+        Bold/g: width 570, not 575; outline 5a1f88, not d93a07
+        Bold/ampersand: missing
+    builder 1: two stories in rounds 1, 2, 3, 4, 5
+    builder 1: false echo in round 2
+    fontvote: builders 2, 3, 4, 5 published 8 glyphs; builder 5 built another list
+
+Its only evidence is the messages that counted for honest builders, never the liar's file or tactic.
+So a liar that keeps to the rules looks like any other builder.
+
+**Lists.** A builder has a list if every honest builder got that same list from it in round 1. Each
+distinct list gets a line, with most builders first, and ties by lowest builder. The first is marked
+`published` if there was a release. Under each later list come its differences from the first:
+
+- A glyph is changed, `missing` or `extra`. They come in the first list's order, and then the extra
+  ones in their own.
+- They're grouped by style, which is the name up to and including its first `/`, or else `no style`.
+  Groups come in the order of their first differing glyph.
+- Each group shows its first five glyphs, and counts the rest. `--show N` changes the five to any
+  whole number from 0, and needs `--audit`.
+- `order: 2 moved` gives the fewest glyphs that must be moved to put those that both lists have into
+  the first list's order. It's left out if that's 0.
+
+**Charges.** A builder is judged only in the rounds where it must send: 1, 2, 3, 5, and its own as
+king. One round may earn several charges. With none at all, the line is `no misconduct seen`.
+
+| Charge | What happened |
+|-|-|
+| `silent` | Some honest builder got no message from it that counted. Late and wrong-kind messages don't count, and an echo of no list does. |
+| `two stories` | Two honest builders got messages from it that counted, and differed. |
+| `false echo` | In round 2, an honest builder got from it an echo of a list that fewer than three builders have. |
+
 ## How they agree
 
 There are six rounds of 100 simulated milliseconds. The network delivers an honest builder's message
@@ -80,14 +120,14 @@ anything at any time, not only by the tactics above.
 
 **The release** (src/glyphs.stet and src/main.stet).
 
-- The vote is on the five files, in order, with the liar that was asked for. A file that's accepted
-  is read as just the glyphs that its CSV spells, and has no name twice.
+- The vote is on the five files, in order, with the liar, tactic and seed that were asked for. A file
+  that's accepted is read as just the glyphs that its CSV spells, and has no name twice.
 - The vote is held unless the options or an honest builder's file are refused. A liar's file that's
   refused counts as an empty list.
-- If the vote ends in a release and the exit code is 0, all that's on standard output is valid CSV of
-  that list, with no glyph lost, added, moved or changed.
-- A vote gives exit code 0 only for a release that was printed, and 1 only for a decline whose report
-  was printed.
+- Without `--audit`, if the vote ends in a release and the exit code is 0, all that's on standard
+  output is valid CSV of that list, with no glyph lost, added, moved or changed.
+- A vote gives exit code 0 only for a release, and 1 only for a decline, and only once the release,
+  the report or the audit that was asked for has been printed.
 
 **The report** (src/differences.stet and src/report.stet). With no release, it's made from findings
 about the honest builders' builds alone, and there's always at least one.
@@ -97,22 +137,39 @@ about the honest builders' builds alone, and there's always at least one.
 - If the glyphs that all of them have aren't in one order, they give the first place where the
   orders part, and who has which glyph there. Each such glyph really is out of order.
 
-The proofs of the report stop at those findings, before they're laid out as text. The proofs of the
-release and the report are about runs that finish, and don't rule out a crash outside the
-simulation. All of them rely on the claims of Stet's libraries, such as its definition of CSV.
+**The audit** (src/evidence.stet, src/changes.stet and src/main.stet), whatever the liar sends.
+
+- Asking for one doesn't change the vote.
+- An honest builder is never charged, and is under the list that it built and no other.
+- Each list that some builder has is found once, with just the builders that have it.
+- If there's a release, that list comes first and is the only one marked. Otherwise none is marked.
+- Every offense in the table above is charged, in just the rounds where it happened.
+- When two lists are compared, each glyph that differs is counted exactly once, and rightly as
+  changed, missing or extra. No other glyph is counted. Glyphs are told apart by their names.
+
+The proofs of the report and the audit stop at those findings, before they're laid out as text. The
+proofs of the release, the report and the audit are about runs that finish, and don't rule out a crash
+outside the simulation. All of them rely on the claims of Stet's libraries, such as its definition of
+CSV.
 
 ## What's only tested
 
 - That a valid file is accepted, which files are refused, and the messages that say why.
-- Reading the options, including the default tactic and that `--seed` reaches the liar.
+- Reading the options.
 - The report's layout and quoting, the last line, and the trace. The order of the report's rows is
   compared with a plain model, on four builds and on five.
 - That the report spells each name and label in visible ASCII, in a way that fits no other, and that
   its size is in proportion to the builds'.
+- The audit's text: that each later list is compared with the first, the totals on each style's line,
+  `--show`, the quoting, and the order of the lists and the charges.
+- Each glyph's style, the order of the groups and their glyphs, and the number moved. These are
+  compared with plain models, and the number moved with a search of real moves on six glyphs.
+- That `--audit` leaves standard error as it was.
 - That each row of the trace follows from the messages that it shows.
 - That a release has LF line endings, and no needless quotes or zeros.
 - That each tactic does what the table says. "About half" is 40% to 60% of 400 seeds, for each
   message.
 - That the liar's messages arrive as it sent them, and that only the first one on time counts.
 - Size. The largest test has 262,140 glyphs in each build, and a vote on those takes about a second
-  and up to about 400 MB.
+  and up to about 400 MB. An audit takes up to about two seconds and 500 MB, even if they all differ
+  or are shuffled.
