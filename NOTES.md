@@ -1,10 +1,19 @@
 # Notes
 
 ## Open questions about the spec
-None.
+The ticket for `--majority` changes one number and doesn't mention the audit, but two of the audit's
+definitions relied on that number. Both are bent on just the votes where they'd break a rule below.
+1. **What's a false echo with `--majority`?** An honest builder can now echo a list that only two
+   builders have, if the liar sent it to that builder and not to all. Charging it would break rule 7.
+   So an echo isn't false, whoever sends it, if some honest builder got that list from three builders
+   in round 1. Any other echo of a list that only two have is still false.
+2. **Which list comes first when the release ties with another?** A release can now have two builders,
+   like the list that lost. Ties go by lowest builder, but it's the first list that's marked
+   `published`, and rule 8 says that must be the release. So the release wins the tie.
 
 ## Rules that must always hold
-With five builders, of which at most one lies, drops messages or sends them late:
+With five builders, of which at most one lies, drops messages or sends them late, and with or without
+`--majority`:
 1. The honest builders all publish the same complete list, or they all decline.
 2. If they all built the same list, that list is published, whatever the liar says.
 3. A list that no honest builder built is never released.
@@ -18,13 +27,17 @@ With five builders, of which at most one lies, drops messages or sends them late
    released. The audit is printed in place of the release or the report.
 9. An audit counts every glyph in which a list differs from the first exactly once, and counts no
    other as changed, missing or extra.
+10. With `--majority`, a list that three honest builders built is published, whatever the liar sends.
+11. Without `--majority`, every vote and every audit is as it was before that option was added.
 
 ## Other rules
 - The order of the glyphs counts. Builds with the same glyphs in another order are different builds.
-- If just three honest builders built a list, the liar can tip the vote either way.
+- If just three honest builders built a list, the liar can tip the vote either way. With `--majority`,
+  that's so of a list that just two built.
 - The report compares only the honest builders' builds. It gives only the first place where their
   order differs, among the glyphs that all of them have.
-- With a release, the last line names an honest builder that built another list, but not its glyphs.
+- With a release, the last line names every honest builder that built another list, in the same words
+  whether or not their lists match each other. It doesn't give their glyphs.
 - A build has exactly the three columns, since a release would lose any other. It may have no glyphs.
 - A glyph's name is unique in its build, so a family puts the style in the name, as in `Bold/A`.
 - A width is a whole number that isn't negative. A name or an outline's label can't be blank or hold
