@@ -3,10 +3,10 @@
 // here is built into the program.
 import ./builder { Builder, Builders, follows_rules }
 import ./glyphs { GlyphList }
-import ./protocol { builder_count, BuilderId, how_many, Inboxes, King, Round, rounds }
+import ./protocol { builder_count, BuilderId, how_many, Inboxes, King, Round, rounds, Threshold }
 
-// What the run starts from: each machine's build, and which machine lies.
-pub spec data Setup { builds: [GlyphList; builder_count], liar: BuilderId? }
+// What the run starts from: each machine's build, which machine lies, and what it takes to echo.
+pub spec data Setup { builds: [GlyphList; builder_count], liar: BuilderId?, threshold: Threshold }
 
 pub spec fn Setup.every_honest(self, test: fn(BuilderId) -> Bool) -> Bool {
   every id in 0..builder_count { @liar == id or test(id) }

@@ -5,7 +5,9 @@
 // Two exchanges turn the choice among lists into a yes-or-no vote (Turpin and Coan, 1984). The
 // phase king algorithm then settles that vote (Berman and Garay, 1989).
 import ./glyphs { GlyphList }
-import ./protocol { builder_count, BuilderId, how_many, Inbox, Message, per_builder, Round }
+import ./protocol {
+  builder_count, BuilderId, how_many, Inbox, Message, per_builder, Round, Threshold,
+}
 
 // All but one, which is the most that a builder can count on hearing from.
 const quorum = builder_count - 1
@@ -13,10 +15,16 @@ const quorum = builder_count - 1
 // If one builder hears something from a quorum, every builder hears it from this many.
 const majority = quorum - 1
 
+pub table senders_needed(threshold: Threshold) -> Int {
+  :quorum   => quorum
+  :majority => majority
+}
+
 pub type Builder {
   pub readonly id: BuilderId,
   pub readonly built: GlyphList,
-  pub readonly echo: GlyphList? = none,  // The list that a quorum said they built.
+  pub readonly threshold: Threshold,
+  pub readonly echo: GlyphList? = none,  // The list that enough builders said they built.
   pub readonly candidate: GlyphList? = none,  // The list that a majority echoed.
   pub readonly vote: Bool = false,  // Whether to publish the candidate.
   pub readonly is_firm: Bool = false,  // A quorum voted this way, so the king can't overrule it.
@@ -24,7 +32,9 @@ pub type Builder {
 
 pub type Builders = [Builder; builder_count]
 
-pub fn Builder.new(id: BuilderId, built: GlyphList) -> Builder { Builder { id, built } }
+pub fn Builder.new(id: BuilderId, built: GlyphList, threshold: Threshold = :quorum) -> Builder {
+  Builder { id, built, threshold }
+}
 
 // Returns what this builder sends to everyone in a round.
 pub fn Builder.message(self, round: Round) -> Message? {
@@ -40,7 +50,7 @@ pub fn Builder.end_round(edit self, inbox: Inbox) {
   claim follows_rules(old self, inbox, self)
 
   match inbox.round {
-    :builds => @echo = backed_by(quorum, built_lists(inbox))
+    :builds => @echo = backed_by(senders_needed(@threshold), built_lists(inbox))
     :echoes => {
       echoes = echoed_lists(inbox)
       @candidate = backed_by(majority, echoes)
@@ -101,8 +111,8 @@ spec fn is_pick(pick: GlyphList?, needed: Int, lists: Named) -> Bool {
 
 pub spec fn follows_rules(before: Builder, inbox: Inbox, after: Builder) -> Bool {
   match inbox.round {
-    :builds =>
-      after == Builder { ..before, echo: after.echo } and is_pick(after.echo, 4, built_lists(inbox))
+    :builds => after == Builder { ..before, echo: after.echo }
+      and is_pick(after.echo, if before.threshold is :majority { 3 } else { 4 }, built_lists(inbox))
     :echoes => {
       echoes = echoed_lists(inbox)
       after == Builder { ..before, candidate: after.candidate, vote: after.vote }

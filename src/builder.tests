@@ -1,3 +1,4 @@
+import ./protocol { rounds }
 import ./samples { Sample }
 
 fn good() -> GlyphList { Sample.good.list() }
@@ -27,8 +28,8 @@ fn inbox_of(round: Round, heard: Str) -> Inbox {
 }
 
 // The first builder, which built a list of its own, after it has heard one round.
-fn having_heard(round: Round, heard: Str) -> Builder {
-  var builder = Builder(0, Sample.short.list())
+fn having_heard(round: Round, heard: Str, threshold: Threshold = :quorum) -> Builder {
+  var builder = Builder(0, Sample.short.list(), threshold)
   builder.end_round(inbox_of(round, heard))
   builder
 }
@@ -44,6 +45,20 @@ test "a list that four builders built is echoed, whatever this one built" {
 test "no list is echoed with fewer than four" {
   expect having_heard(:builds, each("gggww", "ggg..", "gggG.", ".....")).message(:echoes)
     == :echo(none)
+}
+
+test "by majority, a list that three builders sent is echoed, and no list with fewer" {
+  expect having_heard(:builds, each("ggggg", "wgggg", "wwggg", "g.g.g"), :majority).message(:echoes)
+    == :echo(good())
+  expect having_heard(:builds, each("ggww.", "gg...", "ggG..", "....."), :majority).message(:echoes)
+    == :echo(none)
+}
+
+test "by majority, the later rounds go just as they do by quorum" {
+  round = each(rounds[1..])
+  heard = each("GGGG.", "GGG00", "GG0WW", "yyyyn", "yyynn", "nnyyn", "nnnny")
+  expect having_heard(round, heard, :majority)
+    == Builder { ..having_heard(round, heard), threshold: :majority }
 }
 
 test "four echoes make a candidate and a vote for it" {

@@ -17,6 +17,9 @@ pub spec fn how_many(test: fn(BuilderId) -> Bool) -> Int {
   Int(test(0)) + Int(test(1)) + Int(test(2)) + Int(test(3)) + Int(test(4))
 }
 
+// How many builders must send a list in the first round for a builder to echo it: four or three.
+pub type Threshold = quorum | majority
+
 // There's one more king than there are liars, so at least one of them is honest.
 pub type King = BuilderId where it < 2
 
@@ -27,7 +30,7 @@ pub const rounds: [Round; 6] = [:builds, :echoes, :votes(0), :ruling(0), :votes(
 
 pub type Message =
   | build(GlyphList)  // This is what I built.
-  | echo(GlyphList?)  // I heard this list from a quorum, or no list.
+  | echo(GlyphList?)  // I heard this list from enough builders, or no list.
   | vote(Bool)        // Publish, or don't. From a king in its ruling, this is the tiebreaker.
 
 // What one builder heard in one round: at most one message from each builder, itself included.

@@ -8,7 +8,9 @@ import ./agreement {
 import ./builder { Builder, Builders, follows_rules }
 import ./glyphs { GlyphList }
 import ./network { Network, Packet }
-import ./protocol { builder_count, BuilderId, Inbox, Inboxes, Message, per_builder, Round, rounds }
+import ./protocol {
+  builder_count, BuilderId, Inbox, Inboxes, Message, per_builder, Round, rounds, Threshold,
+}
 
 pub const round_length = 100ms
 
@@ -34,6 +36,7 @@ pub data RoundRecord { round: Round, inboxes: Inboxes, builders: Builders, overd
 pub type Run {
   pub readonly builders: Builders,
   pub readonly liar: BuilderId?,
+  pub readonly threshold: Threshold,
   pub readonly history: List<RoundRecord>,
 }
   claim every id in 0..builder_count { @builders[id].id == id }
@@ -48,11 +51,13 @@ pub type Run {
   // The history has every round in order, and each honest builder's messages as it sent them.
   claim @history.size == rounds.size and is_true_history(@history, @setup())
 
-  // At least three honest builders built a release.
-  claim if @release() is some(list) { @setup().support(list) >= 3 }
+  // At least three honest builders built a release, or by majority at least two.
+  claim if @release() is some(list) {
+    @setup().support(list) >= if @threshold is :majority { 2 } else { 3 }
+  }
 
 pub spec fn Run.setup(self) -> Setup {
-  Setup { builds: per_builder(id => @builders[id].built), liar: @liar }
+  Setup { builds: per_builder(id => @builders[id].built), liar: @liar, threshold: @threshold }
 }
 
 pub spec fn is_true_history(history: [RoundRecord], setup: Setup) -> Bool {
@@ -69,9 +74,9 @@ pub fn Run.release(self) -> GlyphList? {
 }
 
 // The seed chooses how long the honest builders' messages take.
-pub fn run(builds: Builds, liar: Liar?, seed: Int) -> Run {
-  spec setup = Setup { builds, liar: liar?.id }
-  claim result.liar == liar?.id
+pub fn run(builds: Builds, liar: Liar?, seed: Int, threshold: Threshold = :quorum) -> Run {
+  spec setup = Setup { builds, liar: liar?.id, threshold }
+  claim result.liar == liar?.id and result.threshold == threshold
 
   // Each builder still holds the build that it was given, which the report is made from.
   claim every id in 0..builder_count { result.builders[id].built == builds[id] }
@@ -93,17 +98,27 @@ pub fn run(builds: Builds, liar: Liar?, seed: Int) -> Run {
     if setup.support(list) >= 4 { result.release() == list }
   }
 
-  // A release is a list that an honest builder built. In fact, at least three did.
+  // By majority, so is any list that three of them built.
+  claim every list in builds {
+    if threshold is :majority and setup.support(list) >= 3 { result.release() == list }
+  }
+
+  // A release is a list that an honest builder built. In fact, at least three did, or by majority
+  // at least two.
   claim if result.release() is some(list) {
     any id in 0..builder_count { liar?.id != id and builds[id] == list }
   }
 
-  claim if result.release() is some(list) { setup.support(list) >= 3 }
+  claim if result.release() is some(list) {
+    setup.support(list) >= if threshold is :majority { 2 } else { 3 }
+  }
 
-  // With no liar to tip the vote, three aren't enough.
-  claim if liar is none and result.release() is some(list) { setup.support(list) >= 4 }
+  // With no liar to tip the vote, it takes one more.
+  claim if liar is none and result.release() is some(list) {
+    setup.support(list) >= if threshold is :majority { 3 } else { 4 }
+  }
 
-  var builders = per_builder(id => Builder(id, builds[id]))
+  var builders = per_builder(id => Builder(id, builds[id], threshold))
   var network = Network(), rng = random.new(seed), history = List<RoundRecord>()
   for index, round in rounds {
     // The builders draw closer with each round.
@@ -126,7 +141,7 @@ pub fn run(builds: Builds, liar: Liar?, seed: Int) -> Run {
 
   proof last_round_decides(setup, builders, if liar?.id != 0 { 0 } else { 1 })
   prove per_builder(id => builders[id].built) == builds
-  Run { builders, liar: liar?.id, history }
+  Run { builders, liar: liar?.id, threshold, history }
 }
 
 // Sends a round's messages, and returns what each builder has heard when its time is up.

@@ -22,6 +22,15 @@ test "without a liar, it takes four matching builds to publish" (samples: [Sampl
   expect releases(run(lists_of(samples), none, seed)) == List.filled(5, expected)
 }
 
+test "by majority and without a liar, it takes three matching builds" (
+  samples: [Sample; 5],
+  seed: Int,
+) {
+  popular = samples.first_where(sample => samples.count(other => other == sample) >= 3)
+  expected = popular.map(sample => sample.list())
+  expect releases(run(lists_of(samples), none, seed, :majority)) == List.filled(5, expected)
+}
+
 test "a silent builder can't stop a release" {
   silent = Liar { id: each(0..5), moves: [] }
   expect releases(run([good(); 5], silent, 0)) == List.filled(4, some(good()))
@@ -59,6 +68,20 @@ test "a king that rules for a release can't invent one" {
   expect releases(close_run(moves)) == [none, none, none, none]
 }
 
+test "by majority, a liar can have honest builders back two lists, but not publish both" {
+  builds = lists_of([:good, :good, :good, :wider, :wider])
+  wider = Sample.wider.list()
+  var moves = tell(:builds, [1, 2], :build(good()))
+    + tell(:builds, [3, 4], :build(wider))
+    + tell(:echoes, [1, 2], :echo(good()))
+    + tell(:echoes, [3, 4], :echo(wider))
+  for round in rounds[2..] { moves += tell(round, [1, 2, 3, 4], :vote(true)) }
+
+  ended = run(builds, Liar { id: 0, moves }, 0, :majority)
+  expect ended.builders[1].candidate == good() and ended.builders[4].candidate == wider
+  expect releases(ended) == [none, none, none, none]
+}
+
 // What the liar tells one builder in one round. It's a message of the right kind for the round,
 // which backs either the good list and a release, or the liar's list and no release.
 type Choice = agree | oppose | truth | silence | late
@@ -89,16 +112,21 @@ test "the rules hold against any liar" (
   choices: [[Choice; 5]; 6],
   seed: Int,
 ) {
+  threshold = each(Threshold.all)
+
   // Most builds are good, since those are the runs that a liar can sway.
   var builds = [good(); 5]
   for (id, sample) in odd_ones.first_items(3) { builds[id] = sample.list() }
-  ended = run(builds, Liar { id: liar, moves: moves_for(choices, builds[liar]) }, seed)
+  ended = run(builds, Liar { id: liar, moves: moves_for(choices, builds[liar]) }, seed, threshold)
 
   var honest = copy builds[..]
   _ = honest.remove(liar)
   expect releases(ended) == List.filled(4, ended.release())
   if honest.all(list => list == honest[0]) { expect ended.release() == honest[0] }
   if ended.release() is some(list) { expect honest.has(list) }
+  if threshold is :majority and honest.count(list => list == good()) >= 3 {
+    expect ended.release() == good()
+  }
 }
 
 // The proof would hold just as well if the liar's messages never arrived, so these test that they
