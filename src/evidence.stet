@@ -1,5 +1,6 @@
 // What the honest builders can tell about each builder, from just the messages that counted for
 // them. Nothing here looks at what a builder was given to build, or at what the liar heard.
+import ./builder { senders_needed }
 import ./glyphs { GlyphList }
 import ./protocol { builder_count, BuilderId, how_many, Message, per_builder, Round }
 import ./simulation { RoundRecord, Run }
@@ -12,7 +13,7 @@ pub type Offense = silent | two_stories | false_echo
 // The rounds are counted from 0 here.
 pub data Charge { builder: BuilderId, offense: Offense, rounds: List<Size> }
 
-// An honest builder echoes a list that four sent to it, and three of those are honest.
+// By quorum, an honest builder echoes a list that four sent to it, and three of those are honest.
 const min_echo_holders = 3
 
 const everyone = per_builder(id => id)
@@ -135,10 +136,21 @@ fn is_guilty(sender: BuilderId, offense: Offense, record: RoundRecord, run: Run)
     :silent => heard.has(none)
     :two_stories =>
       heard.any(one => one is not none and heard.any(other => other is not none and other != one))
-    :false_echo => heard.any(message => {
-      message is some(:echo(some(list))) and holders_of(list, run).size < min_echo_holders
-    })
+    :false_echo =>
+      heard.any(message => message is some(:echo(some(list))) and is_false_echo(list, run))
   }
+}
+
+// By majority, an honest builder has to echo a list that only two have, if the liar made it three
+// for that builder. That echo can't be called false, whoever sends it.
+fn is_false_echo(list: GlyphList, run: Run) -> Bool {
+  claim result == (holder_count(list, run) < 3 and not is_excused(list, run))
+
+  if holders_of(list, run).size >= min_echo_holders { return false }
+  run.threshold is :quorum or not everyone.any(receiver => {
+    senders = run.history[0].inboxes[receiver].messages.count(message => message == :build(list))
+    run.is_honest(receiver) and senders >= senders_needed(:majority)
+  })
 }
 
 // Returns the message from this sender that counted, if any did, for each honest builder.
@@ -187,6 +199,13 @@ spec fn has_list(id: BuilderId, list: GlyphList, run: Run) -> Bool {
 
 spec fn holder_count(list: GlyphList, run: Run) -> Int { how_many(id => has_list(id, list, run)) }
 
+// The vote was by majority, and some honest builder got this list from three in the first round.
+spec fn is_excused(list: GlyphList, run: Run) -> Bool {
+  run.threshold is :majority and any receiver in 0..builder_count {
+    run.liar != receiver and run.history[0].inboxes[receiver].senders_of(list) >= 3
+  }
+}
+
 spec fn is_true(holding: Holding, run: Run) -> Bool {
   holding.builders.size == holder_count(holding.list, run)
     and holding.builders.size > 0
@@ -234,7 +253,9 @@ spec fn shows_offense(sender: BuilderId, offense: Offense, record: RoundRecord, 
       :two_stories => message is not none and any other in 0..builder_count {
         run.liar != other and counted(sender, other, record) is some(story) and message != story
       }
-      :false_echo => message is some(:echo(some(list))) and holder_count(list, run) < 3
+      :false_echo => message is some(:echo(some(list)))
+        and holder_count(list, run) < 3
+        and not is_excused(list, run)
     }
   }
 }

@@ -1,4 +1,4 @@
-import ./protocol { rounds }
+import ./protocol { rounds, Threshold }
 import ./samples { lists_of, Sample }
 import ./simulation { Liar, Move }
 import ./tactics { Tactic }
@@ -10,9 +10,14 @@ fn lie(round: Round, receiver: BuilderId, message: Message, delay: Duration = 50
   Move { round, receiver, says: :lie(message), delay }
 }
 
-// Everyone built the good list, and the liar follows the rules except where a move takes the place
-// of one of its messages.
-fn run_with(moves: List<Move>, liar: BuilderId = 0) -> Run {
+// The liar follows the rules except where a move takes the place of one of its messages. By
+// default, everyone built the good list.
+fn run_with(
+  moves: List<Move>,
+  liar: BuilderId = 0,
+  samples: [Sample; 5] = [:good; 5],
+  threshold: Threshold = :quorum,
+) -> Run {
   var all_moves = copy moves
   for round in rounds {
     for receiver in everyone {
@@ -21,7 +26,7 @@ fn run_with(moves: List<Move>, liar: BuilderId = 0) -> Run {
     }
   }
 
-  simulation.run([good(); 5], Liar { id: liar, moves: all_moves }, 0)
+  simulation.run(lists_of(samples), Liar { id: liar, moves: all_moves }, 0, threshold)
 }
 
 fn holders(run: Run) -> List<List<BuilderId>> { holdings(run).map(holding => holding.builders) }
@@ -113,6 +118,37 @@ test "the liar is one of the three that make an echo true only if it has that li
     == [(:silent, [0]), (:false_echo, [1])]
 }
 
+// Two honest builders built the short list and two the good one, so what the liar sends decides.
+const tied: [Sample; 5] = [:wider, :short, :short, :good, :good]
+
+fn tied_run(moves: List<Move>) -> Run { run_with(moves, 0, tied, :majority) }
+
+test "by majority, an echo of a list that an honest builder got from three is never false" {
+  moves = [lie(:builds, 1, :build(good()))]
+  expect tied_run(moves).builders[1].echo == good()
+  expect charges_against(0, tied_run(moves)) == [(:two_stories, [0])]
+
+  // The same echo from the liar looks no different.
+  echoes = everyone.map(id => lie(:echoes, id, :echo(good())))
+  expect charges_against(0, tied_run(moves + echoes)) == [(:two_stories, [0])]
+}
+
+test "by majority, any other echo of a list that two builders have is still false" {
+  echoes = everyone.map(id => lie(:echoes, id, :echo(short())))
+  expect charges_against(0, tied_run(echoes)) == [(:false_echo, [1])]
+
+  // It's no excuse that the liar told itself so, or that another list came from three.
+  expect charges_against(0, tied_run([lie(:builds, 0, :build(short()))] + echoes))
+    == [(:false_echo, [1])]
+  expect charges_against(0, tied_run([lie(:builds, 1, :build(good()))] + echoes))
+    == [(:two_stories, [0]), (:false_echo, [1])]
+}
+
+test "by quorum, it's no excuse that an honest builder got the list from three" {
+  moves = [lie(:builds, 1, :build(good()))] + everyone.map(id => lie(:echoes, id, :echo(good())))
+  expect charges_against(0, run_with(moves, 0, tied)) == [(:two_stories, [0]), (:false_echo, [1])]
+}
+
 test "no tactic gets an honest builder charged or misplaced, or the wrong list marked" (
   samples: [Sample; 5],
   liar: (BuilderId, Tactic)?,
@@ -123,6 +159,7 @@ test "no tactic gets an honest builder charged or misplaced, or the wrong list m
     builds,
     liar.map(((id, tactic)) => tactics.liar(id, tactic, builds, seed)),
     seed,
+    each(Threshold.all),
   )
   expect charges(run).all(charge => liar?.0 == charge.builder)
 

@@ -40,6 +40,11 @@ pub type Inboxes = [Inbox; builder_count]
 
 pub fn Inbox.new(round: Round) -> Inbox { Inbox { round, messages: [none; builder_count] } }
 
+// The number of builders that said they built this list.
+pub spec fn Inbox.senders_of(self, list: GlyphList) -> Int {
+  how_many(sender => @messages[sender] == :build(list))
+}
+
 // Keeps a sender's first message for this round, so a liar can't be counted twice, and what it said
 // too late for one round can't count in the next.
 pub fn Inbox.receive(edit self, sender: BuilderId, round: Round, message: Message) {
