@@ -18,7 +18,8 @@ const min_echo_holders = 3
 
 const everyone = per_builder(id => id)
 
-// Returns each distinct list, with most builders first, and ties by lowest builder.
+// Returns each distinct list, with most builders first. A release wins a tie, and other ties go by
+// lowest builder.
 pub fn holdings(run: Run) -> List<Holding> {
   // Each list that some builder has is there once, with just the builders that have it.
   claim every holding in result { is_true(holding, run) }
@@ -52,8 +53,9 @@ pub fn holdings(run: Run) -> List<Holding> {
     found.push(Holding { list, builders, is_published: run.release() == list })
   }
 
-  // The sort is stable, so ties stay in the order of their lowest builders.
-  found.sort_by(holding => -holding.builders.size)
+  // No list has more builders than a release, though by majority one can have as many. The sort is
+  // stable, so other ties stay in the order of their lowest builders.
+  found.sort_by(holding => (not holding.is_published, -holding.builders.size))
   proof honest_builders_have_their_builds(run)
   prove found.all_distinct(holding => holding.list)
   prove every id in 0..builder_count {
@@ -229,19 +231,15 @@ proof fn honest_builders_have_their_builds(run: Run) {
   }
 }
 
-// Three of the five builders have the release, so no other list can have as many.
+// An honest builder built the release, so it's among the lists.
 proof fn release_comes_first(found: [Holding], run: Run) {
   require every holding in found { is_true(holding, run) }
-  require every holding in found { found[0].builders.size >= holding.builders.size }
+  require every holding in found { found[0].is_published or not holding.is_published }
   require every id in 0..builder_count {
     not run.is_honest(id) or any holding in found { holding.list == run.builders[id].built }
   }
 
   claim if run.release() is some(list) { found.size > 0 and found[0].list == list }
-
-  list = run.release() else return
-  honest_builders_have_their_builds(run)
-  prove holder_count(list, run) >= 3
 }
 
 spec fn shows_offense(sender: BuilderId, offense: Offense, record: RoundRecord, run: Run) -> Bool {

@@ -149,6 +149,15 @@ test "by quorum, it's no excuse that an honest builder got the list from three" 
   expect charges_against(0, run_with(moves, 0, tied)) == [(:two_stories, [0]), (:false_echo, [1])]
 }
 
+test "a release comes first, even if it ties with a lower builder's list" {
+  var moves = [1, 2, 3].map(id => lie(:builds, id, :build(good())))
+  moves += everyone.map(id => lie(:echoes, id, :echo(good())))
+  expect holdings(tied_run(moves)) == [
+    Holding { list: good(), builders: [3, 4], is_published: true },
+    Holding { list: short(), builders: [1, 2], is_published: false },
+  ]
+}
+
 test "no tactic gets an honest builder charged or misplaced, or the wrong list marked" (
   samples: [Sample; 5],
   liar: (BuilderId, Tactic)?,
@@ -169,6 +178,7 @@ test "no tactic gets an honest builder charged or misplaced, or the wrong list m
       == [builds[id]]
   }
 
+  expect found.map(holding => -holding.builders.size).is_sorted()
   for at, holding in found {
     expect holding.is_published == (at == 0 and run.release() is not none)
     if holding.is_published { expect holding.list == run.release() }
