@@ -4,7 +4,7 @@ import io
 import system
 import ./audit
 import ./glyphs { GlyphList }
-import ./protocol { builder_count, per_builder }
+import ./protocol { builder_count, per_builder, Threshold }
 import ./report
 import ./simulation { Builds }
 import ./tactics { Tactic }
@@ -20,12 +20,13 @@ const default_show = 5
 // Has five builders vote on their glyph lists. Prints the release, or else the glyphs that differed
 // and exits with 1.
 data Options {
-  builds: BuildFiles,     // one CSV file for each builder, with the columns glyph,width,outline
-  liar: BuilderNumber?,   // the builder that misbehaves
-  tactic: Tactic?,        // how it misbehaves, which is split by default
-  seed: Int = 0,          // chooses the delays, and the liar's moves
-  trace: Bool,            // show each round on standard error
-  audit: Bool,            // print who built what and who broke the rules, in place of the outcome
+  builds: BuildFiles,  // one CSV file for each builder, with the columns glyph,width,outline
+  liar: BuilderNumber?,  // the builder that misbehaves
+  tactic: Tactic?,  // how it misbehaves, which is split by default
+  seed: Int = 0,  // chooses the delays, and the liar's moves
+  majority: Bool,  // let three matching builds of the five be enough, though one may be the liar's
+  trace: Bool,  // show each round on standard error
+  audit: Bool,  // print who built what and who broke the rules, in place of the outcome
   show: audit.MaxShown?,  // how many glyphs the audit shows for each style, which is 5 by default
 }
   where tactic is none or liar is not none, "--tactic needs a --liar",
@@ -102,19 +103,20 @@ fn hold_vote(options: Options) -> u8 {
   claim simulation.run called
     or any id in 0..builder_count { options.liar != id + 1 and was_refused(options.builds[id]) }
 
-  // The vote is on the five files, in order, with the liar and the seed that were asked for. Only
-  // the liar's can be refused, and then its list is empty.
-  claim before simulation.run(builds, liar, seed) {
+  // The vote is on the five files, in order, with the liar, the seed and the threshold that were
+  // asked for. Only the liar's file can be refused, and then its list is empty.
+  claim before simulation.run(builds, liar, seed, threshold) {
     (every id in 0..builder_count {
       was_read_from(options.builds[id], builds[id])
         or (liar?.id == id and was_refused(options.builds[id]) and builds[id].value.is_empty())
     })
       and liar?.id == options.liar.map(number => number - 1)
       and seed == options.seed
+      and (threshold is :majority) == options.majority
   }
 
   // The liar's moves follow from the tactic, the builds and the seed, so an audit can't sway them.
-  claim before simulation.run(builds, liar, seed) {
+  claim before simulation.run(builds, liar, seed, _) {
     liar == options.liar.map(
       number => tactics.liar(number - 1, options.tactic else :split, builds, seed)
     )
@@ -137,7 +139,8 @@ fn hold_vote(options: Options) -> u8 {
   builds = read_builds(options.builds, options.liar)
   tactic = options.tactic else :split
   liar = options.liar.map(number => tactics.liar(number - 1, tactic, builds, options.seed))
-  run = simulation.run(builds, liar, options.seed)
+  threshold: Threshold = if options.majority { :majority } else { :quorum }
+  run = simulation.run(builds, liar, options.seed, threshold)
   if options.trace { io.print_error(trace.of(run)) }
   max_shown = options.show else default_show
   print(if options.audit { audit.of(run, max_shown) } else { report.outcome(run) })

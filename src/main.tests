@@ -119,11 +119,13 @@ test "the vote that's held is the one that the options ask for" (
   number: BuilderNumber,
   tactic: Tactic,
   seed: Int,
+  threshold: Threshold,
 ) with scenarios {
   with_builds(() => {
     builds = per_builder(id => glyphs.parse(if id == 1 { wider } else { good }))
-    run = simulation.run(builds, tactics.liar(number - 1, tactic, builds, seed), seed)
-    options = "--liar {number} --tactic {tactic.name} --seed {seed} --trace"
+    run = simulation.run(builds, tactics.liar(number - 1, tactic, builds, seed), seed, threshold)
+    flag = if threshold is :majority { " --majority" } else { "" }
+    options = "--liar {number} --tactic {tactic.name} --seed {seed} --trace{flag}"
     expect run_command("good wider good good good {options}") == CommandResult {
       exit_code: if run.release() is none { 1 } else { 0 },
       stdout: report.outcome(run),
@@ -160,10 +162,11 @@ test "an audit's charges name the builder and the rounds" with scenarios {
 test "an audit changes neither the exit code nor anything on standard error" (
   liar: (BuilderNumber, Tactic)?,
   seed: Int,
+  majority: Bool,
 ) with scenarios {
   files = each("odd good good good wider", "good good good good odd", "good broken good good good")
   lying = liar.map(((number, tactic)) => " --liar {number} --tactic {tactic.name}") else ""
-  command = "{files}{lying} --seed {seed} --trace"
+  command = "{files}{lying} --seed {seed} --trace{if majority { " --majority" } else { "" }}"
   with_builds(() => {
     audited = run_command("{command} --audit")
     expect run_command(command) is CommandResult { exit_code, stderr, .. }
@@ -183,6 +186,7 @@ test "a wrong command line is refused" with scenarios {
     "good good good good good --tactic forge",
     "good good good good good --liar 1 --tactic bribe",
     "good good good good good --show 5",
+    "good good good good good --majority=3",
     "good good good good good --audit --show -1",
     "good good good good good --audit --show 1.5",
     "good good good good good --audit --show 1 --show 2",
@@ -242,11 +246,13 @@ const family: List<Text> = [
   "Bold/ampersand,765,2b6c9e",
 ]
 
+const stale_family: List<Text> = family[..6] + ["Bold/g,570,5a1f88"]
+
 fn with_families(scene: fn()) {
   letters = "ABCDEFG".chars.list()
   builds: List<(Text, List<Text>)> = [
     ("good.csv", family),
-    ("stale.csv", family[..6] + ["Bold/g,570,5a1f88"]),
+    ("stale.csv", stale_family),
     ("forged.csv", family.map(row => row.replace("9f2c41", "bad0bad"))),
     ("none.csv", []),
     ("one.csv", ["A,600,a"]),
@@ -410,4 +416,113 @@ test "--show is refused without --audit" with scenarios {
     expect run_command("good.csv good.csv good.csv good.csv stale.csv --show 3")
       == CommandResult { exit_code: 2, stderr: "fontvote: --show needs --audit (see --help)\n" }
   })
+}
+
+// The worked examples of --majority, as its ticket gave them.
+
+fn csv_of(rows: [Text]) -> Text { "glyph,width,outline\n{rows.join("\n")}\n" }
+
+fn expect_vote(arguments: Str, exit_code: u8, stdout: Str, last_line: Str) {
+  with_families(() => {
+    result = run_command(arguments)
+    expect result.stdout == stdout
+    expect result.exit_code == exit_code
+    expect result.stderr.lines().last() == "fontvote: {last_line}"
+  })
+}
+
+test "three matching builds are published with --majority" with scenarios {
+  expect_vote(
+    "good.csv good.csv good.csv stale.csv stale.csv --majority",
+    0,
+    csv_of(family),
+    "builders 1, 2, 3, 4, 5 published 8 glyphs; builders 4, 5 built another list",
+  )
+}
+
+test "three matching builds are declined without --majority" with scenarios {
+  expected = """
+    glyph           builders    width  outline
+    Bold/g          1, 2, 3       575  d93a07
+    Bold/g          4, 5          570  5a1f88
+    Bold/ampersand  1, 2, 3       765  2b6c9e
+    Bold/ampersand  4, 5      missing
+
+    """
+  expect_vote(
+    "good.csv good.csv good.csv stale.csv stale.csv",
+    1,
+    expected,
+    "builders 1, 2, 3, 4, 5 declined to publish",
+  )
+}
+
+test "a majority publishes despite a crashed machine and a stale one" with scenarios {
+  expect_vote(
+    "stale.csv crashed.csv good.csv good.csv good.csv --liar 2 --tactic silent --majority",
+    0,
+    csv_of(family),
+    "builders 1, 3, 4, 5 published 8 glyphs; builder 1 built another list",
+  )
+}
+
+test "the trace of a majority vote says that three are enough" with scenarios {
+  with_families(() => {
+    result = run_command(
+      "forged.csv good.csv good.csv stale.csv good.csv --liar 1 --seed 2 --majority --trace"
+    )
+    expect result.exit_code == 0 and result.stdout == csv_of(family)
+    expect result.stderr.contains(
+      "round 2, until 200ms: everyone echoes the list that three sent\n"
+    )
+  })
+}
+
+test "two matching builds are no majority" with scenarios {
+  expected = """
+    glyph           builders      width  outline
+    Regular/A       1, 2, 3, 4      640  9f2c41
+    Regular/A       5               640  bad0bad
+    Bold/g          1, 2, 5         575  d93a07
+    Bold/g          3, 4            570  5a1f88
+    Bold/ampersand  1, 2, 5         765  2b6c9e
+    Bold/ampersand  3, 4        missing
+
+    """
+  expect_vote(
+    "good.csv good.csv stale.csv stale.csv forged.csv --majority",
+    1,
+    expected,
+    "builders 1, 2, 3, 4, 5 declined to publish",
+  )
+}
+
+test "a liar can make two matching builds a majority" with scenarios {
+  expect_vote(
+    "good.csv good.csv stale.csv stale.csv stale.csv --liar 5 --tactic forge --majority",
+    0,
+    csv_of(stale_family),
+    "builders 1, 2, 3, 4 published 7 glyphs; builders 1, 2 built another list",
+  )
+}
+
+test "an audit of a majority vote shows both outvoted lists" with scenarios {
+  expected = """
+    builders 2, 4, 5: 8 glyphs, published
+    builder 1: 7 glyphs
+      Bold/: 1 changed, 1 missing, 0 extra
+        Bold/g: width 570, not 575; outline 5a1f88, not d93a07
+        Bold/ampersand: missing
+    builder 3: 8 glyphs
+      Regular/: 1 changed, 0 missing, 0 extra
+        Regular/A: outline bad0bad, not 9f2c41
+    no misconduct seen
+
+    """
+  expect_vote(
+    "stale.csv good.csv forged.csv good.csv good.csv --majority --audit",
+    0,
+    expected,
+    "builders 1, 2, 3, 4, 5 published 8 glyphs; builders 1, 3 built another list",
+  )
 }

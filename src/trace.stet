@@ -2,7 +2,7 @@
 import unicode
 import ./builder { Builder }
 import ./glyphs { GlyphList }
-import ./protocol { BuilderId, Message, Round }
+import ./protocol { BuilderId, Message, Round, Threshold }
 import ./simulation { round_length, RoundRecord, Run }
 
 const heading: List<Text> = ["from", "1", "2", "3", "4", "5", "so it"]
@@ -18,7 +18,8 @@ pub fn of(run: Run) -> Text {
   }
 
   for index, record in run.history {
-    text.add("\nround {index + 1}, until {round_length * (index + 1)}: {title(record.round)}\n")
+    ends_at = round_length * (index + 1)
+    text.add("\nround {index + 1}, until {ends_at}: {title(record.round, run.threshold)}\n")
     text.add(table_of(record, run, lists))
     for packet in record.overdue {
       if not run.is_honest(packet.receiver) { continue }
@@ -31,9 +32,10 @@ pub fn of(run: Run) -> Text {
   text
 }
 
-fn title(round: Round) -> Text {
+fn title(round: Round, threshold: Threshold) -> Text {
   match round {
     :builds => "everyone sends its build"
+    :echoes if threshold is :majority => "everyone echoes the list that three sent"
     :echoes => "everyone echoes the list that four sent"
     :votes(_) => "everyone votes"
     :ruling(king) => "builder {king + 1} is king, and rules"

@@ -97,9 +97,10 @@ fn letter_with(needed: Int, heard: [Text]) -> Text {
     else "none"
 }
 
-fn follows_from(heard: [Text], round: Round, conclusion: Str) -> Bool {
+fn follows_from(heard: [Text], round: Round, threshold: Threshold, conclusion: Str) -> Bool {
   ayes = heard.count(one => one == "yes")
   match round {
+    :builds if threshold is :majority => conclusion == "will echo {letter_with(3, heard)}"
     :builds => conclusion == "will echo {letter_with(4, heard)}"
     :echoes => {
       vote = if letter_with(4, heard) == "none" { "no" } else { "yes" }
@@ -122,16 +123,18 @@ test "what each builder is shown to do follows from what it's shown to hear" (
   seed: Int,
 ) {
   tactic = each(Tactic.all)
+  threshold = each(Threshold.all)
 
-  // With one odd build, the liar's messages can make the difference.
+  // With one odd build, or two by majority, the liar's messages can make the difference.
   var samples = [Sample.good; 5]
   samples[odd_one] = :short
+  if threshold is :majority { samples[(odd_one + 1) % 5] = :short }
   builds = lists_of(samples)
-  text = of(simulation.run(builds, tactics.liar(liar, tactic, builds, seed), seed))
+  text = of(simulation.run(builds, tactics.liar(liar, tactic, builds, seed), seed, threshold))
   sections = text.split_text("\n\n").list()
   for index, round in rounds {
     rows = cells_in(sections[index + 1]).filter(row => row[0].starts_with("to "))
     expect rows.size == 4
-    for row in rows { expect follows_from(row[1..6], round, row[6]) }
+    for row in rows { expect follows_from(row[1..6], round, threshold, row[6]) }
   }
 }
