@@ -17,32 +17,46 @@ pub spec fn Setup.support(self, list: GlyphList?) -> Int {
   how_many(id => @liar != id and list == @builds[id])
 }
 
-// Four honest builders built the same list, so it has to be published.
-pub spec fn Setup.has_quorum(self) -> Bool {
-  any list in @builds { @support(list) >= 4 }
+// The number of matching builds that are enough.
+spec fn Setup.enough(self) -> Int {
+  if @threshold is :majority { 3 } else { 4 }
 }
 
-// A quorum built it, counting on the liar if there is one. Only one list can have the support of
-// three, so all such lists are the same.
+// Enough honest builders built the same list, so it has to be published.
+pub spec fn Setup.is_sure(self) -> Bool {
+  any list in @builds { @support(list) >= @enough() }
+}
+
+// Enough builders built it, counting on the liar if there is one. By majority, two lists can be
+// popular, but not if a release is sure.
 spec fn Setup.is_none_or_popular(self, list: GlyphList?) -> Bool {
-  list is none or @support(list) >= if @liar is none { 4 } else { 3 }
+  list is none or @support(list) >= if @liar is none { @enough() } else { @enough() - 1 }
 }
 
-// Each builder is in its own place, with its own build.
+// Each builder is in its own place, with its own build and the same threshold.
 spec fn Setup.is_kept_by(self, builders: Builders) -> Bool {
-  every id in 0..builder_count { builders[id].id == id and builders[id].built == @builds[id] }
+  every id in 0..builder_count {
+    builders[id].id == id
+      and builders[id].built == @builds[id]
+      and builders[id].threshold == @threshold
+  }
 }
 
 spec fn Setup.is_echoed(self, builders: Builders) -> Bool {
   @every_honest(id => @is_none_or_popular(builders[id].echo))
-    and if @has_quorum() { @every_honest(id => builders[id].echo is not none) }
+    and if @is_sure() { @every_honest(id => builders[id].echo is not none) }
 }
 
-// Nobody votes yes unless everyone knows the candidate, and a quorum's list has every vote.
+// Nobody votes yes unless everyone has the same candidate, and a sure release has every vote.
 spec fn Setup.is_narrowed(self, builders: Builders) -> Bool {
   @every_honest(id => @is_none_or_popular(builders[id].candidate))
-    and (@every_honest(id => builders[id].candidate is not none) or @all_vote(builders, false))
-    and if @has_quorum() { @all_vote(builders, true) }
+    and (@shares_candidate(builders) or @all_vote(builders, false))
+    and if @is_sure() { @all_vote(builders, true) }
+}
+
+spec fn Setup.shares_candidate(self, builders: Builders) -> Bool {
+  candidate = builders[if @liar != 0 { 0 } else { 1 }].candidate
+  candidate is not none and @every_honest(id => builders[id].candidate == candidate)
 }
 
 spec fn Setup.all_vote(self, builders: Builders, vote: Bool) -> Bool {
@@ -55,9 +69,7 @@ spec fn Setup.is_settled(self, builders: Builders) -> Bool {
 
 // A firm vote is the one that an honest king will rule for, and a vote that has to stay is firm.
 spec fn Setup.is_counted(self, builders: Builders, king: King) -> Bool {
-  must_stay = @has_quorum()
-    or not @every_honest(id => builders[id].candidate is not none)
-    or (king == 1 and @liar != 0)
+  must_stay = @is_sure() or not @shares_candidate(builders) or (king == 1 and @liar != 0)
   @every_honest(id => if builders[id].is_firm { @all_vote(builders, builders[id].vote) })
     and if must_stay { @every_honest(id => builders[id].is_firm) }
 }
@@ -134,20 +146,25 @@ pub proof fn round_makes_progress(
 
   // A yes needs four echoes, of which three are honest, and everyone hears those three.
   if done == 1 {
-    prove every id in 0..builder_count {
-      setup.is_none_or_popular(after[id].candidate)
-        and (if after[id].vote { setup.echo_count(before) >= 3 })
-        and (if setup.echo_count(before) >= 3 { after[id].candidate is not none })
-        and (if setup.echo_count(before) >= 4 { after[id].vote })
-    } by {
+    prove every id in 0..builder_count { setup.follows_echoes(before, after[id]) } by {
       candidate_follows_echoes(setup, before, inboxes, id, after[id])
     }
   }
 }
 
-// The number of honest builders that echo a list.
-spec fn Setup.echo_count(self, builders: Builders) -> Int {
-  how_many(id => @liar != id and builders[id].echo is not none)
+// The number of honest builders that echo this list.
+spec fn Setup.echo_count(self, builders: Builders, list: GlyphList?) -> Int {
+  how_many(id => @liar != id and list is not none and builders[id].echo == list)
+}
+
+// What the honest builders' echoes settle for one builder, whatever the liar echoes to it.
+spec fn Setup.follows_echoes(self, before: Builders, after: Builder) -> Bool {
+  @is_none_or_popular(after.candidate)
+    and (if after.vote { @echo_count(before, after.candidate) >= 3 })
+    and @every_honest(id => {
+      count = @echo_count(before, before[id].echo)
+      (if count >= 3 { after.candidate == before[id].echo }) and if count >= 4 { after.vote }
+    })
 }
 
 proof fn echo_is_popular(
@@ -173,10 +190,7 @@ proof fn candidate_follows_echoes(
   require setup.is_echoed(before), is_faithful(inboxes, :echoes, before, setup.liar)
   require follows_rules(before[id], inboxes[id], after)
 
-  claim setup.is_none_or_popular(after.candidate)
-  claim if after.vote { setup.echo_count(before) >= 3 }
-  claim if setup.echo_count(before) >= 3 { after.candidate is not none }
-  claim if setup.echo_count(before) >= 4 { after.vote }
+  claim setup.follows_echoes(before, after)
 }
 
 pub proof fn last_round_decides(setup: Setup, builders: Builders, one: BuilderId) {
@@ -185,6 +199,6 @@ pub proof fn last_round_decides(setup: Setup, builders: Builders, one: BuilderId
   claim setup.every_honest(id => builders[id].release() == builders[one].release())
   claim setup.is_none_or_popular(builders[one].release())
   claim every list in setup.builds {
-    if setup.support(list) >= 4 { builders[one].release() == list }
+    if setup.support(list) >= setup.enough() { builders[one].release() == list }
   }
 }

@@ -149,10 +149,13 @@ fn is_false_echo(list: GlyphList, run: Run) -> Bool {
   claim result == (holder_count(list, run) < 3 and not is_excused(list, run))
 
   if holders_of(list, run).size >= min_echo_holders { return false }
-  run.threshold is :quorum or not everyone.any(receiver => {
-    senders = run.history[0].inboxes[receiver].messages.count(message => message == :build(list))
-    run.is_honest(receiver) and senders >= senders_needed(:majority)
-  })
+  if run.threshold is :quorum { return true }
+  for receiver, inbox in run.history[0].inboxes {
+    senders = inbox.messages.count(message => message == :build(list))
+    if run.is_honest(receiver) and senders >= senders_needed(:majority) { return false }
+  }
+
+  true
 }
 
 // Returns the message from this sender that counted, if any did, for each honest builder.
@@ -279,7 +282,7 @@ spec fn is_charged_if_guilty(
 }
 
 // Everyone has the same message from an honest builder, and its echo is of a list that three honest
-// builders built, and so have.
+// builders built, and so have. By majority, it's of a list that three sent to that builder.
 proof fn honest_builders_are_innocent(id: BuilderId, offense: Offense, index: Size, run: Run) {
   require index < run.history.size
   claim if run.is_honest(id) { not shows_offense(id, offense, run.history[index], run) }

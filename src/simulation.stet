@@ -51,6 +51,9 @@ pub type Run {
   // The history has every round in order, and each honest builder's messages as it sent them.
   claim @history.size == rounds.size and is_true_history(@history, @setup())
 
+  // An honest builder echoes only a list that three sent to it.
+  claim are_echoes_founded(@history, @liar)
+
   // At least three honest builders built a release, or by majority at least two.
   claim if @release() is some(list) {
     @setup().support(list) >= if @threshold is :majority { 2 } else { 3 }
@@ -63,6 +66,14 @@ pub spec fn Run.setup(self) -> Setup {
 pub spec fn is_true_history(history: [RoundRecord], setup: Setup) -> Bool {
   history.size <= rounds.size and every index, record in history {
     record.round == rounds[index] and setup.is_heard_truly(record.inboxes, record.round)
+  }
+}
+
+pub spec fn are_echoes_founded(history: [RoundRecord], liar: BuilderId?) -> Bool {
+  history.size < 2 or every id in 0..builder_count {
+    if liar != id and history[1].inboxes[0].messages[id] is some(:echo(some(list))) {
+      history[0].inboxes[id].senders_of(list) >= 3
+    }
   }
 }
 
@@ -125,6 +136,13 @@ pub fn run(builds: Builds, liar: Liar?, seed: Int, threshold: Threshold = :quoru
     invariant setup.holds_after(index, builders)
 
     invariant history.size == index and is_true_history(history, setup)
+
+    // Each echo is chosen in the first round, and sent in the second.
+    invariant index != 1 or every id in 0..builder_count {
+      if builders[id].echo is some(list) { history[0].inboxes[id].senders_of(list) >= 3 }
+    }
+
+    invariant are_echoes_founded(history, liar?.id)
 
     // Only the liar's packets outlast a round.
     invariant every packet in network.in_flight { liar?.id == packet.sender }
