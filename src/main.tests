@@ -526,3 +526,33 @@ test "an audit of a majority vote shows both outvoted lists" with scenarios {
     "builders 1, 2, 3, 4, 5 published 8 glyphs; builders 1, 3 built another list",
   )
 }
+
+// The ticket gave no example of these two, where a liar helps two honest builders to a release.
+
+test "an audit doesn't charge the honest builders that echoed the liar's majority" with scenarios {
+  with_builds(() => {
+    expect run_command("odd good good wider wider --liar 1 --majority --audit").stdout == """
+      builders 2, 3: 2 glyphs, published
+      builders 4, 5: 2 glyphs
+        no style: 1 changed, 0 missing, 0 extra
+          B: width 1000, not 600
+      builder 1: two stories in rounds 1, 2, 3, 4, 5
+      builder 1: false echo in round 2
+
+      """
+  })
+}
+
+test "an audit compares a list that tied and lost with the release" with scenarios {
+  with_builds(() => {
+    options = "--liar 1 --tactic drop --seed 23 --majority --audit"
+    expect run_command("good wider good good wider {options}").stdout == """
+      builders 3, 4: 2 glyphs, published
+      builders 2, 5: 2 glyphs
+        no style: 1 changed, 0 missing, 0 extra
+          B: width 1000, not 600
+      builder 1: silent in rounds 1, 2, 3, 4, 5
+
+      """
+  })
+}

@@ -19,6 +19,14 @@ sed '$d' good > short
 "$PROGRAM" short good good good good --liar 1 > out
 cmp good out
 
+"$PROGRAM" short good good short good --majority > out
+cmp good out
+
+# The liar helps two builders to a release, and the other two lack just the last glyph.
+timeout 60 "$PROGRAM" wider good good short short --liar 1 --majority --audit > out
+[ "$(head -n 1 out)" = 'builders 2, 3: 262,140 glyphs, published' ]
+[ "$(grep 'false echo' out)" = 'builder 1: false echo in round 2' ]
+
 # Only the last glyph differs, and then every glyph does.
 code=0
 "$PROGRAM" good good good short short > out || code=$?
