@@ -6,7 +6,8 @@ definitions relied on that number. Both are bent on just the votes where they'd 
 1. **What's a false echo with `--majority`?** An honest builder can now echo a list that only two
    builders have, if the liar sent it to that builder and not to all. Charging it would break rule 7.
    So an echo isn't false, whoever sends it, if some honest builder got that list from three builders
-   in round 1. Any other echo of a list that only two have is still false.
+   in round 1. Any other echo of a list that only two have is still false. That includes one
+   from a liar that counted its own list as the third, when no honest builder got it.
 2. **Which list comes first when the release ties with another?** A release can now have two builders,
    like the list that lost. Ties go by lowest builder, but it's the first list that's marked
    `published`, and rule 8 says that must be the release. So the release wins the tie.

@@ -50,6 +50,25 @@ king settles it:
 
     $ ../tmp/main forged.csv good.csv good.csv good.csv stale.csv --liar 1 --trace
 
+## Letting three be enough
+
+A release is only sure if four honest builders built it. With `--majority`, three are enough, so one
+crashed machine and one stale cache don't hold up a nightly build. It goes with any other option.
+
+    $ ../tmp/main good.csv good.csv good.csv stale.csv stale.csv --majority
+    glyph,width,outline
+    Regular/space,250,blank
+    …
+    fontvote: builders 1, 2, 3, 4, 5 published 8 glyphs; builders 4, 5 built another list
+
+**Warning: with `--majority`, a liar can help two honest builders to a release.** A builder can't
+tell who's lying, so the liar's message counts as one of the three. If two honest machines have the
+same stale list, it can get that list published. Leave the option out for a retail release.
+
+    $ ../tmp/main good.csv good.csv stale.csv stale.csv stale.csv --liar 5 --tactic forge --majority
+    …
+    fontvote: builders 1, 2, 3, 4 published 7 glyphs; builders 1, 2 built another list
+
 ## Auditing a vote
 
 `--audit` holds the same vote, with the same exit code and standard error. In place of the release or
@@ -69,8 +88,9 @@ Its only evidence is the messages that counted for honest builders, never the li
 So a liar that keeps to the rules looks like any other builder.
 
 **Lists.** A builder has a list if every honest builder got that same list from it in round 1. Each
-distinct list gets a line, with most builders first, and ties by lowest builder. The first is marked
-`published` if there was a release. Under each later list come its differences from the first:
+distinct list gets a line, with most builders first, and ties by lowest builder. A release comes
+first, even if it ties, as it can with `--majority`, and is marked `published`. Under each later list
+come its differences from the first:
 
 - A glyph is changed, `missing` or `extra`. They come in the first list's order, and then the extra
   ones in their own.
@@ -88,7 +108,7 @@ king. One round may earn several charges. With none at all, the line is `no misc
 |-|-|
 | `silent` | Some honest builder got no message from it that counted. Late and wrong-kind messages don't count, and an echo of no list does. |
 | `two stories` | Two honest builders got messages from it that counted, and differed. |
-| `false echo` | In round 2, an honest builder got from it an echo of a list that fewer than three builders have. |
+| `false echo` | In round 2, an honest builder got from it an echo of a list that fewer than three builders have. With `--majority`, it isn't false if some honest builder got that list from three builders in round 1. |
 
 ## How they agree
 
@@ -98,7 +118,7 @@ counts, and only if it's on time. src/builder.stet has the rules:
 
 | Round | Who sends what | What a builder then does |
 |-|-|-|
-| 1 | Everyone sends its list. | If four sent the same list, it will echo that one. |
+| 1 | Everyone sends its list. | If four sent the same list, or three with `--majority`, it will echo that one. |
 | 2 | Everyone sends its echo. | A list with three echoes is its candidate. With four, it will vote yes. |
 | 3 and 5 | Everyone votes. | It takes the majority's vote, and is firm if four voted that way. |
 | 4 and 6 | The king, builder 1 and then 2, sends its vote. | Unless it's firm, it takes the king's vote. |
@@ -109,19 +129,21 @@ At the end, it publishes its candidate if its vote is yes.
 
 **The vote.** These are proved of the simulation itself, network included (`run` in
 src/simulation.stet). They hold for any five lists and any seed, with no liar or with one that sends
-anything at any time, not only by the tactics above.
+anything at any time, not only by the tactics above. They hold with `--majority` and without.
 
 - The honest builders all publish the same list, or all decline.
-- If they all built the same list, it's published. So is any list that four honest builders built.
+- If they all built the same list, it's published. So is any list that four honest builders built,
+  or three with `--majority`.
 - A list that no honest builder built is never published. At least three of them built the release,
-  and at least four if there's no liar.
+  and at least four if there's no liar. With `--majority`, those numbers are two and three.
 - Each builder ends with the build that it was given.
 - The simulation ends after six rounds, and doesn't crash, as long as memory doesn't run out.
 
 **The release** (src/glyphs.stet and src/main.stet).
 
-- The vote is on the five files, in order, with the liar, tactic and seed that were asked for. A file
-  that's accepted is read as just the glyphs that its CSV spells, and has no name twice.
+- The vote is on the five files, in order, with the liar, tactic and seed that were asked for, and it's
+  by majority just when `--majority` is set. A file that's accepted is read as just the glyphs that
+  its CSV spells, and has no name twice.
 - The vote is held unless the options or an honest builder's file are refused. A liar's file that's
   refused counts as an empty list.
 - Without `--audit`, if the vote ends in a release and the exit code is 0, all that's on standard
