@@ -134,16 +134,17 @@ anything at any time, not only by the tactics above. They hold with `--majority`
 - The honest builders all publish the same list, or all decline.
 - If they all built the same list, it's published. So is any list that four honest builders built,
   or three with `--majority`.
-- A list that no honest builder built is never published. At least three of them built the release,
-  and at least four if there's no liar. With `--majority`, those numbers are two and three.
-- Each builder ends with the build that it was given.
+- A list that no honest builder built is never published.
+- A release was built by at least three honest builders, or four if there's no liar. With
+  `--majority`, it was built by at least two, or three if there's no liar.
+- The vote doesn't change any builder's own list.
 - The simulation ends after six rounds, and doesn't crash, as long as memory doesn't run out.
 
 **The release** (src/glyphs.stet and src/main.stet).
 
-- The vote is on the five files, in order, with the liar, tactic and seed that were asked for, and it's
-  by majority just when `--majority` is set. A file that's accepted is read as just the glyphs that
-  its CSV spells, and has no name twice.
+- The vote is on the five files, in order, and follows `--liar`, `--tactic`, `--seed` and `--majority`.
+  Reading those options from the command line is only tested.
+- A file that's accepted is read as just the glyphs that its CSV spells, and has no name twice.
 - The vote is held unless the options or an honest builder's file are refused. A liar's file that's
   refused counts as an empty list.
 - Without `--audit`, if the vote ends in a release and the exit code is 0, all that's on standard
@@ -151,28 +152,33 @@ anything at any time, not only by the tactics above. They hold with `--majority`
 - A vote gives exit code 0 only for a release, and 1 only for a decline, and only once the release,
   the report or the audit that was asked for has been printed.
 
-**The report** (src/differences.stet and src/report.stet). With no release, it's made from findings
-about the honest builders' builds alone, and there's always at least one.
+**The report** (src/differences.stet and src/report.stet). With no release, the honest builders'
+lists are compared, and at least one difference is always found.
 
-- They name every glyph that those builders built differently, and no other, with each version and
-  just the builders that built it.
-- If the glyphs that all of them have aren't in one order, they give the first place where the
-  orders part, and who has which glyph there. Each such glyph really is out of order.
+- It finds every glyph that they built differently, and no other, with each version and just the
+  builders that built it.
+- If the glyphs that all of them have aren't in one order, it finds the first place where the orders
+  part, and who has which glyph there. Each such glyph really is out of order.
 
 **The audit** (src/evidence.stet, src/changes.stet and src/main.stet), whatever the liar sends.
 
 - Asking for one doesn't change the vote.
 - An honest builder is never charged, and is under the list that it built and no other.
-- Each list that some builder has is found once, with just the builders that have it.
+- Each list that some builder has is found once, with just the builders that have it, going by the
+  recorded messages.
 - If there's a release, that list comes first and is the only one marked. Otherwise none is marked.
-- Every offense in the table above is charged, in just the rounds where it happened.
+- Every offense that the recorded messages show is charged, in just the rounds where they show it.
 - When two lists are compared, each glyph that differs is counted exactly once, and rightly as
   changed, missing or extra. No other glyph is counted. Glyphs are told apart by their names.
 
-The proofs of the report and the audit stop at those findings, before they're laid out as text. The
-proofs of the release, the report and the audit are about runs that finish, and don't rule out a crash
-outside the simulation. All of them rely on the claims of Stet's libraries, such as its definition of
-CSV.
+**Where the proofs stop.**
+
+- They cover what the report and the audit find. That the printed text shows all of it, and shows it
+  rightly, is only tested.
+- The honest builders' messages are proved to be recorded as they were sent. For the liar's, that's only
+  tested, and both its list and its charges depend on it.
+- They don't rule out a crash outside the simulation, as in reading the files or writing the output.
+- They rely on the claims of Stet's libraries, such as its definition of CSV.
 
 ## What's only tested
 
