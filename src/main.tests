@@ -248,6 +248,10 @@ const family: List<Text> = [
 
 const stale_family: List<Text> = family[..6] + ["Bold/g,570,5a1f88"]
 
+fn csv_of(rows: [Text]) -> Text {
+  "glyph,width,outline\n" + rows.map(row => "{row}\n").join("")
+}
+
 fn with_families(scene: fn()) {
   letters = "ABCDEFG".chars.list()
   builds: List<(Text, List<Text>)> = [
@@ -275,8 +279,9 @@ fn with_families(scene: fn()) {
     ("new.csv", letters.map(letter => "Bold/{letter},601,o{letter}") + ["Thin/A,500,t"]),
   ]
 
-  files = builds.map(((name, rows)) => (name, concat(["glyph,width,outline\n", rows.join("\n")])))
-  scenarios.run(main, autostart: false, files: files.map(x => (x.0[..], x.1[..])), scene)
+  damaged: List<(Text, Text)> = [("junk.csv", "error: the build was killed\n")]
+  files = builds.map(((name, rows)) => (name, csv_of(rows))) + damaged
+  scenarios.run(main, autostart: false, files: files.map(x => (x.0[..], x.1.bytes)), scene)
 }
 
 fn expect_audit(arguments: Str, exit_code: u8, expected: Str) {
@@ -420,8 +425,6 @@ test "--show is refused without --audit" with scenarios {
 
 // The worked examples of --majority, as its ticket gave them.
 
-fn csv_of(rows: [Text]) -> Text { "glyph,width,outline\n{rows.join("\n")}\n" }
-
 fn expect_vote(arguments: Str, exit_code: u8, stdout: Str, last_line: Str) {
   with_families(() => {
     result = run_command(arguments)
@@ -554,5 +557,57 @@ test "an audit compares a list that tied and lost with the release" with scenari
       builder 1: silent in rounds 1, 2, 3, 4, 5
 
       """
+  })
+}
+
+// A liar with no valid file.
+
+test "a crashed machine doesn't help two stale builds to a release" with scenarios {
+  expected = """
+    glyph           builders    width  outline
+    Bold/g          2, 3          570  5a1f88
+    Bold/g          4, 5          575  d93a07
+    Bold/ampersand  2, 3      missing
+    Bold/ampersand  4, 5          765  2b6c9e
+
+    """
+  with_families(() => {
+    result = run_command("nope.csv stale.csv stale.csv good.csv good.csv --liar 1 --majority")
+    expect result == CommandResult {
+      exit_code: 1,
+      stdout: expected,
+      stderr: "fontvote: nope.csv: no such file or folder; the liar is taken to be silent\n"
+        + "fontvote: builders 2, 3, 4, 5 declined to publish\n",
+    }
+  })
+}
+
+test "an audit charges a machine that left junk only with silence" with scenarios {
+  with_families(() => {
+    result = run_command("junk.csv good.csv good.csv good.csv good.csv --liar 1 --audit")
+    expect result == CommandResult {
+      stdout: "builders 2, 3, 4, 5: 8 glyphs, published\n"
+        + "builder 1: silent in rounds 1, 2, 3, 4, 5\n",
+      stderr: "fontvote: junk.csv: line 1: expected the header glyph,width,outline; "
+        + "the liar is taken to be silent\n"
+        + "fontvote: builders 2, 3, 4, 5 published 8 glyphs\n",
+    }
+  })
+}
+
+test "a liar still lies if it's given a tactic, or a valid file of no glyphs" with scenarios {
+  (file, tactic, warning) = each(
+    (
+      "nope.csv",
+      " --tactic split",
+      "fontvote: nope.csv: no such file or folder; the liar's list is taken to be empty\n",
+    ),
+    ("none.csv", "", ""),
+  )
+
+  last_line = "builders 2, 3, 4, 5 published 7 glyphs; builders 4, 5 built another list"
+  with_families(() => {
+    expect run_command("{file} stale.csv stale.csv good.csv good.csv --liar 1{tactic} --majority")
+      == CommandResult { stdout: csv_of(stale_family), stderr: "{warning}fontvote: {last_line}\n" }
   })
 }
