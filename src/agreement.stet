@@ -202,3 +202,39 @@ pub proof fn last_round_decides(setup: Setup, builders: Builders, one: BuilderId
     if setup.support(list) >= setup.enough() { builders[one].release() == list }
   }
 }
+
+// Nobody has a message from the liar.
+pub spec fn is_unheard(inboxes: Inboxes, liar: BuilderId?) -> Bool {
+  every receiver in 0..builder_count {
+    every sender in 0..builder_count {
+      liar != sender or inboxes[receiver].messages[sender] is none
+    }
+  }
+}
+
+// Three honest builders built the list that this builder echoes, and its candidate.
+spec fn Setup.has_honest_backing(self, builder: Builder) -> Bool {
+  (builder.echo is none or @support(builder.echo) >= 3)
+    and (builder.candidate is none or @support(builder.candidate) >= 3)
+}
+
+pub spec fn Setup.is_unaided(self, builders: Builders) -> Bool {
+  every id in 0..builder_count { @has_honest_backing(builders[id]) }
+}
+
+pub proof fn silence_helps_nobody(
+  setup: Setup,
+  round: Round,
+  before: Builders,
+  inboxes: Inboxes,
+  after: Builders,
+) {
+  require setup.is_kept_by(before), is_faithful(inboxes, round, before, setup.liar)
+  require every id in 0..builder_count { follows_rules(before[id], inboxes[id], after[id]) }
+
+  claim if is_unheard(inboxes, setup.liar) and setup.is_unaided(before) {
+    setup.is_unaided(after)
+  } by {
+    cases round
+  }
+}

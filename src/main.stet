@@ -122,6 +122,18 @@ fn hold_vote(options: Options) -> u8 {
     )
   }
 
+  // A machine that left no build sends nothing unless it's given a tactic, and so it never helps
+  // two builders to a release.
+  claim before simulation.run(_, liar, _, _) {
+    if options.tactic is none and read_build failed _ { simulation.is_silent(liar) }
+  }
+
+  claim every simulation.run returned run {
+    if options.tactic is none and read_build failed _ and run.release() is some(list) {
+      run.setup().support(list) >= 3
+    }
+  }
+
   // All that's printed is that vote's outcome or its audit, and the exit code is 0 only for a
   // release.
   claim if succeeds {

@@ -3,7 +3,8 @@ part delivery
 
 import random
 import ./agreement {
-  is_faithful, last_round_decides, round_is_heard_truly, round_makes_progress, Setup,
+  is_faithful, is_unheard, last_round_decides, round_is_heard_truly, round_makes_progress, Setup,
+  silence_helps_nobody,
 }
 import ./builder { Builder, Builders, follows_rules }
 import ./glyphs { GlyphList }
@@ -28,6 +29,8 @@ pub data Move { round: Round, receiver: BuilderId, says: Statement, delay: Durat
 // round. The others are deterministic, so a liar that listened first could do no more than some
 // list of moves does.
 pub data Liar { id: BuilderId, moves: List<Move> }
+
+pub spec fn is_silent(liar: Liar?) -> Bool { liar is some(it) and it.moves.is_empty() }
 
 // How things stood at the end of a round. The overdue packets were sent in it, and hadn't arrived.
 pub data RoundRecord { round: Round, inboxes: Inboxes, builders: Builders, overdue: List<Packet> }
@@ -129,6 +132,9 @@ pub fn run(builds: Builds, liar: Liar?, seed: Int, threshold: Threshold = :quoru
     setup.support(list) >= if threshold is :majority { 3 } else { 4 }
   }
 
+  // A liar that sends nothing never helps two builders to a release.
+  claim if is_silent(liar) and result.release() is some(list) { setup.support(list) >= 3 }
+
   var builders = per_builder(id => Builder(id, builds[id], threshold))
   var network = Network(), rng = random.new(seed), history = List<RoundRecord>()
   for index, round in rounds {
@@ -147,11 +153,14 @@ pub fn run(builds: Builds, liar: Liar?, seed: Int, threshold: Threshold = :quoru
     // Only the liar's packets outlast a round.
     invariant every packet in network.in_flight { liar?.id == packet.sender }
 
+    invariant if is_silent(liar) { network.in_flight.is_empty() and setup.is_unaided(builders) }
+
     inboxes = exchange(builders, liar, round, round_length * index, edit network, edit rng)
     proof round_is_heard_truly(setup, index, builders, inboxes)
     spec before = builders
     end_round(edit builders, inboxes)
     proof round_makes_progress(setup, index, before, inboxes, builders)
+    proof silence_helps_nobody(setup, round, before, inboxes, builders)
 
     overdue = network.in_flight.filter(packet => packet.round == round)
     history.push(RoundRecord { round, inboxes, builders, overdue })
@@ -175,6 +184,9 @@ fn exchange(
   proved require every packet in network.in_flight { liar?.id == packet.sender }
   claim every packet in network.in_flight { liar?.id == packet.sender }
   claim is_faithful(result, round, builders, liar?.id)
+  claim if is_silent(liar) and (old network).in_flight.is_empty() {
+    network.in_flight.is_empty() and is_unheard(result, liar?.id)
+  }
 
   network.send(packets_sent(builders, liar, round, starts_at, edit rng))
   arrived = network.deliver(starts_at + round_length)
@@ -193,6 +205,9 @@ fn packets_sent(
 ) -> List<Packet> {
   proved require every id in 0..builder_count { builders[id].id == id }
   claim has_honest_packets(result, builders, liar?.id, round, starts_at)
+  claim if is_silent(liar) {
+    every packet in result { liar?.id != packet.sender }
+  }
 
   var packets = List<Packet>()
   for builder in builders {
@@ -232,6 +247,7 @@ fn liars_packets(
   starts_at: RoundStart,
 ) -> List<Packet> {
   claim every packet in result { packet.sender == liar.id }
+  claim if moves.is_empty() { result.is_empty() }
 
   var packets = List<Packet>()
   for move in moves {

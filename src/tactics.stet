@@ -17,6 +17,8 @@ const on_time = round_length / 2
 
 // The liar knows every build, which is more than a real one could count on.
 pub fn liar(id: BuilderId, tactic: Tactic, builds: Builds, seed: Int) -> Liar {
+  claim if tactic is :silent { result.moves.is_empty() }
+
   // The network has the seed's own generator.
   var rng = random.stream(seed, 1)
   moves = match tactic {
