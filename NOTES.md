@@ -29,7 +29,10 @@ With five builders, of which at most one lies, drops messages or sends them late
 9. An audit counts every glyph in which a list differs from the first exactly once, and counts no
    other as changed, missing or extra.
 10. With `--majority`, a list that three honest builders built is published, whatever the liar sends.
-11. Without `--majority`, every vote and every audit is as it was before that option was added.
+11. Without `--majority`, the same messages from the liar give the same vote and the same audit as
+    before that option was added.
+12. A liar with no valid file and no `--tactic` sends nothing, so with `--majority` it never helps two
+    builders to a release.
 
 ## Other rules
 - The order of the glyphs counts. Builds with the same glyphs in another order are different builds.

@@ -32,14 +32,13 @@ The files have no size limit, and are read whole before the timed rounds. So one
 up the run, even if it's the liar's.
 
 `--liar N` makes one builder misbehave. Its file is the list that it wants published, and `--tactic`
-says how it goes about that. If that file is missing or isn't a valid build, there's a warning, and
-the vote goes on with an empty list in its place. `--seed N` varies the delays and the liar's choices.
+says how it goes about that. `--seed N` varies the delays and the liar's choices.
 
 | Tactic | The liar |
 |-|-|
-| `split` (the default) | backs the most common list to some builders, and opposes it to the others |
+| `split` (the default, with a valid file) | backs the most common list to some builders, and opposes it to the others |
 | `forge` | tells everyone to publish its own list |
-| `silent` | sends nothing |
+| `silent` (the default, without one) | sends nothing |
 | `drop` | follows the rules, but loses about half of its messages |
 | `late` | follows the rules, but about half of its messages miss their round |
 | `babble` | sends messages of any kind, at any time, and sometimes two |
@@ -49,6 +48,20 @@ nothing, and is in parentheses. Here a lying king keeps the vote at two against 
 king settles it:
 
     $ ../tmp/main forged.csv good.csv good.csv good.csv stale.csv --liar 1 --trace
+
+## When a machine has crashed
+
+Give the path where its build should have been, and name it with `--liar`. If the liar's file is
+missing or isn't a valid build, there's a warning, and the other four vote without it:
+
+    $ ../tmp/main nope.csv good.csv good.csv good.csv good.csv --liar 1
+    fontvote: nope.csv: no such file or folder; the liar is taken to be silent
+    glyph,width,outline
+    …
+    fontvote: builders 2, 3, 4, 5 published 8 glyphs
+
+If it may have left a valid file, even one of no glyphs, add `--tactic silent`, or it will lie by
+`split`. With any `--tactic`, a liar that has no valid file follows that tactic, with an empty list.
 
 ## Letting three be enough
 
@@ -136,7 +149,7 @@ anything at any time, not only by the tactics above. They hold with `--majority`
   or three with `--majority`.
 - A list that no honest builder built is never published.
 - A release was built by at least three honest builders, or four if there's no liar. With
-  `--majority`, it was built by at least two, or three if there's no liar.
+  `--majority`, it was built by at least two, or three if there's no liar or it sends nothing.
 - The vote doesn't change any builder's own list.
 - The simulation ends after six rounds, and doesn't crash, as long as memory doesn't run out.
 
@@ -147,6 +160,8 @@ anything at any time, not only by the tactics above. They hold with `--majority`
 - A file that's accepted is read as just the glyphs that its CSV spells, and has no name twice.
 - The vote is held unless the options or an honest builder's file are refused. A liar's file that's
   refused counts as an empty list.
+- If the liar's file is refused or missing and there's no `--tactic`, the vote is that of `silent`: the
+  liar sends nothing, and a release was built by at least three honest builders.
 - Without `--audit`, if the vote ends in a release and the exit code is 0, all that's on standard
   output is valid CSV of that list, with no glyph lost, added, moved or changed.
 - A vote gives exit code 0 only for a release, and 1 only for a decline, and only once the release,

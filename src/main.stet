@@ -22,7 +22,7 @@ const default_show = 5
 data Options {
   builds: BuildFiles,  // one CSV file for each builder, with the columns glyph,width,outline
   liar: BuilderNumber?,  // the builder that misbehaves
-  tactic: Tactic?,  // how it misbehaves, which is split by default
+  tactic: Tactic?,  // how it misbehaves: by default split, or silent if it has no valid file
   seed: Int = 0,  // chooses the delays, and the liar's moves
   majority: Bool,  // let three matching builds of the five be enough, though one may be the liar's
   trace: Bool,  // show each round on standard error
@@ -71,18 +71,24 @@ fn read_build(file: cli.File) -> GlyphList {
 }
 
 // A bad file is just one more way to lie, so it mustn't stop the vote.
-fn read_liars_build(file: cli.File) -> GlyphList {
+fn read_liars_build(file: cli.File, tactic: Tactic?) -> GlyphList? {
   read_build(file) catch failure {
-    warn("{failure.message()}; the liar's list is taken to be empty")
-    Frozen.of([])
+    if tactic is none {
+      warn("{failure.message()}; the liar is taken to be silent")
+    } else {
+      warn("{failure.message()}; the liar's list is taken to be empty")
+    }
+
+    none
   }
 }
 
-fn read_builds(files: BuildFiles, liar: BuilderNumber?) -> Builds {
-  per_builder(id => if liar == id + 1 {
-    read_liars_build(files[id])
+// Only the liar's list can be none.
+fn read_lists(options: Options) -> [GlyphList?; builder_count] {
+  per_builder(id => if options.liar == id + 1 {
+    read_liars_build(options.builds[id], options.tactic)
   } else {
-    read_build(files[id])
+    some(read_build(options.builds[id]))
   })
 }
 
@@ -117,9 +123,8 @@ fn hold_vote(options: Options) -> u8 {
 
   // The liar's moves follow from the tactic, the builds and the seed, so an audit can't sway them.
   claim before simulation.run(builds, liar, seed, _) {
-    liar == options.liar.map(
-      number => tactics.liar(number - 1, options.tactic else :split, builds, seed)
-    )
+    chosen = options.tactic else if read_build failed _ { :silent } else { :split }
+    liar == options.liar.map(number => tactics.liar(number - 1, chosen, builds, seed))
   }
 
   // A machine that left no build sends nothing unless it's given a tactic, and so it never helps
@@ -148,8 +153,9 @@ fn hold_vote(options: Options) -> u8 {
     }
   }
 
-  builds = read_builds(options.builds, options.liar)
-  tactic = options.tactic else :split
+  lists = read_lists(options)
+  builds: Builds = per_builder(id => lists[id] else Frozen.of([]))
+  tactic = options.tactic else if lists.has(none) { :silent } else { :split }
   liar = options.liar.map(number => tactics.liar(number - 1, tactic, builds, options.seed))
   threshold: Threshold = if options.majority { :majority } else { :quorum }
   run = simulation.run(builds, liar, options.seed, threshold)

@@ -222,10 +222,18 @@ test "a liar's broken or missing file doesn't stop the honest builders' release"
     ("missing", "no such file or folder"),
   )
 
+  tactic = each([none] + Tactic.all.map(it => some(it)))
+  option = tactic.map(it => " --tactic {it.name}") else ""
+  ending = if tactic is none {
+    "the liar is taken to be silent"
+  } else {
+    "the liar's list is taken to be empty"
+  }
+
   with_builds(() => {
-    expect run_command("{file} good good good good --liar 1") == CommandResult {
+    expect run_command("{file} good good good good --liar 1{option}") == CommandResult {
       stdout: good,
-      stderr: "fontvote: {file}: {problem}; the liar's list is taken to be empty\n"
+      stderr: "fontvote: {file}: {problem}; {ending}\n"
         + "fontvote: builders 2, 3, 4, 5 published 2 glyphs\n",
     }
   })

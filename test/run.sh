@@ -39,3 +39,4 @@ fi
 expect_exit 0 "$PROGRAM" --help
 expect_text out usage
 expect_text out --majority
+expect_text out 'by default split, or silent if it has no valid file'
