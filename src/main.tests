@@ -287,7 +287,10 @@ fn with_families(scene: fn()) {
     ("new.csv", letters.map(letter => "Bold/{letter},601,o{letter}") + ["Thin/A,500,t"]),
   ]
 
-  damaged: List<(Text, Text)> = [("junk.csv", "error: the build was killed\n")]
+  damaged: List<(Text, Text)> = [
+    ("junk.csv", "error: the build was killed\n"),
+    ("cut.csv", csv_of(family).first_bytes(195)),
+  ]
   files = builds.map(((name, rows)) => (name, csv_of(rows))) + damaged
   scenarios.run(main, autostart: false, files: files.map(x => (x.0[..], x.1.bytes)), scene)
 }
@@ -617,5 +620,27 @@ test "a liar still lies if it's given a tactic, or a valid file of no glyphs" wi
   with_families(() => {
     expect run_command("{file} stale.csv stale.csv good.csv good.csv --liar 1{tactic} --majority")
       == CommandResult { stdout: csv_of(stale_family), stderr: "{warning}fontvote: {last_line}\n" }
+  })
+}
+
+// Builds that were cut short.
+
+fn cut_warning(file: Str) -> Text {
+  "fontvote: {file}: no line break at the end, so it may be cut short\n"
+}
+
+test "builds that were cut short alike are published with a warning for each" with scenarios {
+  release = csv_of(family[..7] + ["Bold/ampersand,765,2b6c"])
+  last_line = "fontvote: builders 1, 2, 3, 4, 5 published 8 glyphs"
+  with_families(() => {
+    expect run_command("cut.csv cut.csv cut.csv cut.csv cut.csv") == CommandResult {
+      stdout: release,
+      stderr: cut_warning("cut.csv").repeat(5) + "{last_line}\n",
+    }
+
+    expect run_command("cut.csv cut.csv cut.csv good.csv good.csv --majority") == CommandResult {
+      stdout: release,
+      stderr: cut_warning("cut.csv").repeat(3) + "{last_line}; builders 4, 5 built another list\n",
+    }
   })
 }
