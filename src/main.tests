@@ -1,5 +1,5 @@
 // These tests run the real main on a simulated machine.
-import server/scenarios { CommandResult, run_command, start_command }
+import server/scenarios { CommandResult, run_command, start_command, write_file }
 
 const good = "glyph,width,outline\nA,640,a-1\nB,600,b-1\n"
 const wider = "glyph,width,outline\nA,640,a-1\nB,1000,b-1\n"
@@ -642,5 +642,63 @@ test "builds that were cut short alike are published with a warning for each" wi
       stdout: release,
       stderr: cut_warning("cut.csv").repeat(3) + "{last_line}; builders 4, 5 built another list\n",
     }
+  })
+}
+
+test "wherever a build is cut, no glyph is published damaged without a warning" with scenarios {
+  line_break = each("\n", "\r\n")
+  whole =
+    ["glyph,width,outline", "A,640,é-12", `"B,b",600,"b""1"`, "C,610,c-1", ""].join(line_break)
+  built = glyphs.parse(whole).value
+  with_builds(() => {
+    for size in 0..=whole.size {
+      write_file("cut", whole.bytes[..size])
+      result = run_command("cut cut cut cut cut")
+      if result.exit_code == 2 { continue }
+      is_intact = glyphs.parse(result.stdout).value.all(glyph => built.has(glyph))
+      expect is_intact or result.stderr.starts_with(cut_warning("cut"))
+    }
+  })
+}
+
+table Ending | text: Str {
+  lf         | "\n"
+  cr_lf      | "\r\n"
+  blank_line | "\n\n"
+  nothing    | ""
+}
+
+test "files with no last line break add just their warnings, in order and before the trace" (
+  builds: [(Bool, Ending); builder_count],
+  liar: BuilderNumber?,
+  audit: Bool,
+) with scenarios {
+  lying = liar.map(number => " --liar {number}") else ""
+  command = "b0 b1 b2 b3 b4 --trace{lying}{if audit { " --audit" } else { "" }}"
+  with_builds(() => {
+    texts = builds.map(((is_empty, _)) => if is_empty { csv_of([]) } else { copy good })
+    for id, text in texts { write_file("b{id}", text) }
+    plain = run_command(command)
+
+    var warnings = ""
+    for id, (_, ending) in builds {
+      write_file("b{id}", texts[id].trim_end() + ending.text)
+      if ending is :nothing { warnings.add(cut_warning("b{id}")) }
+    }
+
+    expect run_command(command) == CommandResult { ..plain, stderr: warnings + plain.stderr }
+  })
+}
+
+test "a file that's refused isn't also said to be cut short" with scenarios {
+  with_builds(() => {
+    write_file("refused", "glyph,width,outline\nA,64")
+    write_file("cut", good.trim_end())
+    expect run_command("cut refused good cut good --liar 2").stderr
+      == cut_warning("cut")
+        + "fontvote: refused: line 2: expected a glyph, a width and an outline; "
+        + "the liar is taken to be silent\n"
+        + cut_warning("cut")
+        + "fontvote: builders 1, 3, 4, 5 published 2 glyphs\n"
   })
 }
