@@ -49,6 +49,8 @@ With five builders, of which at most one lies, drops messages or sends them late
 - Builds are compared by their values. Line endings, quoting, blank lines and a width's leading zeros
   don't count, and the release is printed as plain CSV with LF.
 - An honest builder's file that can't be read, or isn't a valid build, stops the run before the vote.
+- The files are read in the builders' order, and a warning is printed as its file is read. So a run that
+  an honest builder's file stops has the warnings of just the builders before it.
 - The report, the audit and the messages put quotes around a name, a style or a label that isn't all
   ASCII, starts or ends with a space, has two spaces in a row, or starts with a quote. Between the
   quotes, `"` and `\` get a backslash, and a character beyond ASCII is its number, as in `"\u{410}"`.

@@ -28,6 +28,12 @@ Build it with `stet build`, which writes tmp/main. A build is a CSV file with th
 The last line goes to standard error. The exit code is 0 for a release, 1 for none, 2 for a bad file
 or option, and 3 if the output couldn't be written. If its reader goes away, as with `| head`, it's 141.
 
+**The vote shows that builds match, and not that they're whole.** Builds that are empty or cut short
+alike can be published. A file that doesn't end in a line break still counts, but each builder that
+has one gets a warning on standard error. A file that was cut just after a line break gets none.
+
+    fontvote: cut.csv: no line break at the end, so it may be cut short
+
 The files have no size limit, and are read whole before the timed rounds. So one that never ends holds
 up the run, even if it's the liar's.
 
@@ -198,6 +204,7 @@ lists are compared, and at least one difference is always found.
 ## What's only tested
 
 - That a valid file is accepted, which files are refused, and the messages that say why.
+- The warnings, of a liar with no valid file and of a file with no line break at its end.
 - Reading the options.
 - The report's layout and quoting, the last line, and the trace. The order of the report's rows is
   compared with a plain model, on four builds and on five.

@@ -65,9 +65,16 @@ fn read_build(file: cli.File) -> GlyphList {
   }
 
   text = io.read_text(file.path()) catch e { fail Failure.bad_input("{e.unquoted()}") }
-  glyphs.parse(text) catch e {
+  list = glyphs.parse(text) catch e {
     fail Failure.bad_input("{file.text()}: line {e.line}: {e.problem.message()}")
   }
+
+  // A whole file may lack its last line break too, so this is no reason to refuse it.
+  if not text.ends_with("\n") {
+    warn("{file.text()}: no line break at the end, so it may be cut short")
+  }
+
+  list
 }
 
 // A bad file is just one more way to lie, so it mustn't stop the vote.
