@@ -702,3 +702,23 @@ test "a file that's refused isn't also said to be cut short" with scenarios {
         + "fontvote: builders 1, 3, 4, 5 published 2 glyphs\n"
   })
 }
+
+// The list that `split` backs when the honest builders are two against two.
+
+test "split backs its own list if that's tied for the most builders" with scenarios {
+  expect_vote(
+    "stale.csv stale.csv good.csv good.csv good.csv --liar 5 --majority",
+    0,
+    csv_of(family),
+    "builders 1, 2, 3, 4 published 8 glyphs; builders 1, 2 built another list",
+  )
+}
+
+test "split backs the lowest builder's list in a tie that its own isn't in" with scenarios {
+  expect_vote(
+    "stale.csv stale.csv good.csv good.csv forged.csv --liar 5 --majority",
+    0,
+    csv_of(stale_family),
+    "builders 1, 2, 3, 4 published 7 glyphs; builders 3, 4 built another list",
+  )
+}
