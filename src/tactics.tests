@@ -1,3 +1,4 @@
+import ./protocol { per_builder }
 import ./samples { lists_of, Sample }
 import ./simulation
 
@@ -76,6 +77,26 @@ test "split backs the most common list to some builders, and opposes it to the o
     expect honest.count(message => message == opposing[index]) == 4 - backed
   }
 }
+
+// There are five lists to draw from, so this covers every way that five builds can match.
+test "split backs a list that most honest builders built: its own, or else the lowest builder's" {
+  id = each(0..5)
+  choices = Sample.all.map(sample => sample.list()) + [Frozen.of([])]
+  for number in 0..5.pow(5) {
+    builds = per_builder(at => choices[number / 5.pow(at) % 5])
+    var honest = copy builds[..]
+    own = honest.remove(id)
+    tied =
+      honest.filter(list => honest.all(other => built_by(other, honest) <= built_by(list, honest)))
+    expected = if tied.has(own) { own } else { tied[0] }
+
+    moves = liar(id, :split, builds, number).moves
+    expect moves.count(move => move.says == :lie(:build(expected))) == 3
+    expect moves.count(move => move.says == :lie(:echo(expected))) == 2
+  }
+}
+
+fn built_by(list: GlyphList, builds: [GlyphList]) -> Int { builds.count(other => other == list) }
 
 test "forge tells everyone to publish its own list" (
   id: BuilderId,
