@@ -42,12 +42,15 @@ says how it goes about that. `--seed N` varies the delays and the liar's choices
 
 | Tactic | The liar |
 |-|-|
-| `split` (the default, with a valid file) | backs the most common list to some builders, and opposes it to the others |
+| `split` (the default, with a valid file) | backs the list that most honest builders built to some of them, and opposes it to the others |
 | `forge` | tells everyone to publish its own list |
 | `silent` (the default, without one) | sends nothing |
 | `drop` | follows the rules, but loses about half of its messages |
 | `late` | follows the rules, but about half of its messages miss their round |
 | `babble` | sends messages of any kind, at any time, and sometimes two |
+
+If several lists tie for the most honest builders, `split` backs its own if that's one of them, and
+otherwise the lowest builder's. That's so with `--majority` and without.
 
 `--trace` shows what each honest builder heard in each round. A message of the wrong kind counts for
 nothing, and is in parentheses. Here a lying king keeps the vote at two against two, until the honest
@@ -218,7 +221,7 @@ lists are compared, and at least one difference is always found.
 - That each row of the trace follows from the messages that it shows.
 - That a release has LF line endings, and no needless quotes or zeros.
 - That each tactic does what the table says. "About half" is 40% to 60% of 400 seeds, for each
-  message.
+  message. The list that `split` backs is checked on every way that five builds can match.
 - That the liar's messages arrive as it sent them, and that only the first one on time counts.
 - Size. The largest test has 262,140 glyphs in each build, and a vote on those takes about a second
   and up to about 400 MB. An audit takes up to about two seconds and 500 MB, even if they all differ

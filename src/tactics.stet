@@ -61,8 +61,10 @@ fn any_delay(edit rng: random.Rng) -> Duration { 1ms * rng.between(1, 2 * round_
 fn splitting_moves(id: BuilderId, builds: Builds, edit rng: random.Rng) -> List<Move> {
   var others = List.filled_by(builder_count, other => BuilderId(other)).filter(other => other != id)
   lists = others.map(other => builds[other])
-  favorite =
-    lists.max_by(list => lists.count(other => other == list)) else panic("there are other builders")
+
+  // In a tie, the liar's own list wins, or else the lowest builder's.
+  favorite = lists.max_by(list => (lists.count(other => other == list), list == builds[id]))
+    else panic("there are other builders")
   rng.shuffle(edit others)
 
   var moves = List<Move>()
