@@ -1,3 +1,5 @@
+import tasks
+
 fn problem_in(rows: Str) -> (Int, Problem)? {
   _ = parse("glyph,width,outline\n{rows}") catch e { return (e.line, e.problem) }
   none
@@ -72,4 +74,28 @@ test "a damaged list is refused, or is one that can be printed" (position: u8, b
   bytes[Int(position) % bytes.size] = byte
   list = parse(bytes.utf8_lossy()) catch _ { return }
   expect parse(to_csv(list)) == list
+}
+
+// The tests below hold junk to the memory that's enough for a valid build of its size.
+const large_size = 1_000_000
+
+// Returns the message that refuses the text, if any. The test fails if that takes too much memory.
+fn refusal_in_limited_memory(text: Str) -> Text? {
+  tasks.isolated(limits: tasks.Limits { memory: 8 * large_size }, () => {
+    _ = parse(text) catch e { return some("line {e.line}: {e.problem.message()}") }
+    none
+  })
+}
+
+test "a large valid build fits in the limited memory" {
+  var text = "glyph,width,outline\n"
+  while text.size < large_size { text.add("Regular/glyph{text.size},640,outline-9f2c41\n") }
+  expect refusal_in_limited_memory(text) is none
+}
+
+test "a line of commas takes no more memory to refuse" {
+  commas = ",".repeat(large_size)
+  expect refusal_in_limited_memory("glyph,width,outline\n{commas}\n")
+    == "line 2: expected a glyph, a width and an outline"
+  expect refusal_in_limited_memory(commas) == "line 1: expected the header glyph,width,outline"
 }

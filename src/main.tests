@@ -290,6 +290,7 @@ fn with_families(scene: fn()) {
   damaged: List<(Text, Text)> = [
     ("junk.csv", "error: the build was killed\n"),
     ("cut.csv", csv_of(family).first_bytes(195)),
+    ("commas.csv", csv_of([",".repeat(5000)])),
   ]
   files = builds.map(((name, rows)) => (name, csv_of(rows))) + damaged
   scenarios.run(main, autostart: false, files: files.map(x => (x.0[..], x.1.bytes)), scene)
@@ -600,6 +601,17 @@ test "an audit charges a machine that left junk only with silence" with scenario
       stdout: "builders 2, 3, 4, 5: 8 glyphs, published\n"
         + "builder 1: silent in rounds 1, 2, 3, 4, 5\n",
       stderr: "fontvote: junk.csv: line 1: expected the header glyph,width,outline; "
+        + "the liar is taken to be silent\n"
+        + "fontvote: builders 2, 3, 4, 5 published 8 glyphs\n",
+    }
+  })
+}
+
+test "a liar's row of commas doesn't stop the release" with scenarios {
+  with_families(() => {
+    expect run_command("commas.csv good.csv good.csv good.csv good.csv --liar 1") == CommandResult {
+      stdout: csv_of(family),
+      stderr: "fontvote: commas.csv: line 2: expected a glyph, a width and an outline; "
         + "the liar is taken to be silent\n"
         + "fontvote: builders 2, 3, 4, 5 published 8 glyphs\n",
     }
