@@ -87,10 +87,14 @@ fn refusal_in_limited_memory(text: Str) -> Text? {
   })
 }
 
-test "a large valid build fits in the limited memory" {
+fn valid_build(size: Int) -> Text {
   var text = "glyph,width,outline\n"
-  while text.size < large_size { text.add("Regular/glyph{text.size},640,outline-9f2c41\n") }
-  expect refusal_in_limited_memory(text) is none
+  while text.size < size { text.add("Regular/glyph{text.size},640,outline-9f2c41\n") }
+  text
+}
+
+test "a large valid build fits in the limited memory" {
+  expect refusal_in_limited_memory(valid_build(large_size)) is none
 }
 
 test "a line of commas takes no more memory to refuse" {
@@ -98,4 +102,32 @@ test "a line of commas takes no more memory to refuse" {
   expect refusal_in_limited_memory("glyph,width,outline\n{commas}\n")
     == "line 2: expected a glyph, a width and an outline"
   expect refusal_in_limited_memory(commas) == "line 1: expected the header glyph,width,outline"
+}
+
+table Junk | text: Str {
+  comma    | ","
+  quote    | "\""
+  lf       | "\n"
+  cr       | "\r"
+  letter   | "a"
+  digit    | "9"
+  cyrillic | "\u{410}"
+  control  | "\u{1}"
+}
+
+type Pattern = List<Junk> where 1 <= it.size <= 4
+
+test "no junk takes more memory to refuse, on whichever line it starts" (pattern: Pattern) {
+  unit = pattern.map(junk => junk.text).join("")
+  for start in ["", valid_build(0), valid_build(large_size / 2)] {
+    // The row comes twice, so it's refused even if the junk makes a valid name.
+    row = "{unit.repeat((large_size - start.size) / 2 / unit.size)},1,x\n"
+    expect refusal_in_limited_memory(start + row + row) is not none
+  }
+}
+
+test "a row with too many cells is refused at the line where it starts" {
+  expect problem_in("a,1,x\n\n\"b\nb\",2,y,{each("", "z", "\"z\nz\",")}\n")
+    == (4, :wrong_cell_count)
+  expect parse("\n\n\"a\nb\",c,d,e\n") fails InvalidList { line: 3, problem: :no_header }
 }
