@@ -43,6 +43,8 @@ With five builders, of which at most one lies, drops messages or sends them late
 - With a release, the last line names every honest builder that built another list, in the same words
   whether or not their lists match each other. It doesn't give their glyphs.
 - A build has exactly the three columns, since a release would lose any other. It may have no glyphs.
+- A row with a fourth cell is refused for that, whatever else is wrong with it from there on. If it's
+  the first row, the message asks for the header.
 - A glyph's name is unique in its build, so a family puts the style in the name, as in `Bold/A`.
 - A width is a whole number that isn't negative. A name or an outline's label can't be blank or hold
   control characters, and is compared byte for byte.

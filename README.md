@@ -35,7 +35,8 @@ has one gets a warning on standard error. A file that was cut just after a line 
     fontvote: cut.csv: no line break at the end, so it may be cut short
 
 The files have no size limit, and are read whole before the timed rounds. So one that never ends holds
-up the run, even if it's the liar's.
+up the run, and one that's too large for memory stops it with exit code 102, even if it's the liar's.
+A valid build usually takes about six times its size, and junk takes no more than a valid build can.
 
 `--liar N` makes one builder misbehave. Its file is the list that it wants published, and `--tactic`
 says how it goes about that. `--seed N` varies the delays and the liar's choices.
@@ -223,6 +224,8 @@ lists are compared, and at least one difference is always found.
 - That each tactic does what the table says. "About half" is 40% to 60% of 400 seeds, for each
   message. The list that `split` backs is checked on every way that five builds can match.
 - That the liar's messages arrive as it sent them, and that only the first one on time counts.
+- That junk takes little memory to refuse: 1 MB of it, starting on the first line, the second or
+  halfway down, has to fit in the 8 MB that a valid build of that size is given.
 - Size. The largest test has 262,140 glyphs in each build, and a vote on those takes about a second
   and up to about 400 MB. An audit takes up to about two seconds and 500 MB, even if they all differ
   or are shuffled.

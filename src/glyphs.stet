@@ -72,8 +72,11 @@ fn parse_glyph(row: [Text]) -> Glyph {
   Glyph { name, width, outline }
 }
 
-fn next_row(edit reader: csv.Reader) -> Bool {
-  reader.next() catch e { fail InvalidList { line: e.line, problem: :not_csv(e.kind) } }
+fn next_row(edit reader: csv.Reader, if_too_wide: Problem) -> Bool {
+  reader.next() catch e {
+    if e.kind is :too_many_cells { fail InvalidList { line: reader.line, problem: if_too_wide } }
+    fail InvalidList { line: e.line, problem: :not_csv(e.kind) }
+  }
 }
 
 // Any other column is refused, since the release would silently leave it out.
@@ -83,16 +86,19 @@ pub fn parse(text: Str) -> GlyphList {
   spec body = csv.without_bom(text, true)
   spec table = csv.table_of(body, ',')
   var reader = csv.reader(text, ',')
-  if not next_row(edit reader) or reader.row != header {
+
+  // A cell takes far more memory than its comma, so a row is given up at its fourth.
+  reader.max_cells = header.size
+  if not next_row(edit reader, if_too_wide: :no_header) or reader.row != header {
     fail InvalidList { line: reader.line, problem: :no_header }
   }
 
   var glyphs = List<Glyph>(), names = Set<Text>()
-  while next_row(edit reader) {
+  while next_row(edit reader, if_too_wide: :wrong_cell_count) {
     // The reader keeps its settings.
     invariant reader.separator_byte() == ','
       and not reader.is_exact()
-      and reader.max_cells == system.no_limit
+      and reader.max_cells == header.size
       and reader.names.size == 0
 
     // What's left to read is the table's rows after the header and the glyphs so far.

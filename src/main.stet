@@ -80,12 +80,13 @@ fn read_build(file: cli.File) -> GlyphList {
 // A bad file is just one more way to lie, so it mustn't stop the vote.
 fn read_liars_build(file: cli.File, tactic: Tactic?) -> GlyphList? {
   read_build(file) catch failure {
-    if tactic is none {
-      warn("{failure.message()}; the liar is taken to be silent")
+    instead = if tactic is none {
+      "the liar is taken to be silent"
     } else {
-      warn("{failure.message()}; the liar's list is taken to be empty")
+      "the liar's list is taken to be empty"
     }
 
+    warn("{failure.message()}; {instead}")
     none
   }
 }

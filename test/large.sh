@@ -22,6 +22,11 @@ cmp good out
 "$PROGRAM" short good good short good --majority > out
 cmp good out
 
+# The liar's junk is 100 MB of commas.
+{ echo glyph,width,outline; head -c 100000000 /dev/zero | tr '\0' ,; } > commas
+"$PROGRAM" commas good good good good --liar 1 > out
+cmp good out
+
 # The liar helps two builders to a release, and the other two lack just the last glyph.
 timeout 60 "$PROGRAM" wider good good short short --liar 1 --majority --audit > out
 [ "$(head -n 1 out)" = 'builders 2, 3: 262,140 glyphs, published' ]
