@@ -2,6 +2,7 @@
 import cli
 import io
 import system
+import tasks { Exit }
 import ./audit
 import ./glyphs { GlyphList }
 import ./protocol { builder_count, per_builder, Threshold }
@@ -187,6 +188,13 @@ fn main() -> u8 {
   claim hold_vote.calls.size == 1 - cli.report.calls.size
   claim every hold_vote returned code { result == code }
   claim if hold_vote failed _ { result >= 2 }
+
+  // Unless the command line is refused, the exit code is 0 or 1 only once `print` has written what
+  // was asked for, and 3 if it couldn't. No library prints help and quits with a code of its own.
+  claim if result <= 1 { print returned _ or cli.report called }
+  claim if print failed _ { result == 3 }
+  claim before cli.report(stop) { stop.reason is not :help }
+  claim before Exit.quit(_) { false }
 
   // Otherwise a second --liar would silently replace the first.
   options = cli.read<Options>("fontvote", reject_repeats: true) catch e { return cli.report(e) }

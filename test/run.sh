@@ -30,12 +30,14 @@ expect_text out 'A      4, 5        641  a-1'
 expect_exit 2 "$PROGRAM" good good good good missing
 expect_text err 'no such file or folder'
 
-# A release that couldn't be written mustn't look like a success.
+# Output that couldn't be written mustn't look like a success, a decline or a crash, whether it's a
+# release, a report, an audit or the help.
 if [ -w /dev/full ]; then
-  expect_exit 3 sh -c '"$PROGRAM" good good good good good > /dev/full'
-  expect_text err 'the output is incomplete'
-  expect_exit 3 sh -c '"$PROGRAM" --help > /dev/full'
-  expect_text err 'the output is incomplete'
+  for arguments in 'good good good good good' 'good good good wider wider' \
+    'good good good good good --audit' --help -h; do
+    expect_exit 3 sh -c "\"\$PROGRAM\" $arguments > /dev/full"
+    expect_text err 'the output is incomplete'
+  done
 fi
 
 expect_exit 0 "$PROGRAM" --help
