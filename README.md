@@ -176,6 +176,8 @@ anything at any time, not only by the tactics above. They hold with `--majority`
   output is valid CSV of that list, with no glyph lost, added, moved or changed.
 - A vote gives exit code 0 only for a release, and 1 only for a decline, and only once the release,
   the report or the audit that was asked for has been printed.
+- If writing that output or the help is reported to have failed, the exit code is 3. That a full disk
+  is reported, and the message, are only tested.
 
 **The report** (src/differences.stet and src/report.stet). With no release, the honest builders'
 lists are compared, and at least one difference is always found.

@@ -182,10 +182,23 @@ fn exit_with(exit_code: u8, message: Str) -> u8 {
   exit_code
 }
 
+fn report_failure(failure: Failure) -> u8 {
+  match failure {
+    :bad_input(message) => exit_with(2, message)
+    :write_failed(message) => exit_with(3, message)
+  }
+}
+
+// Returns the exit code.
+fn print_help(lines: [LogLine]) -> u8 {
+  print(lines.map(line => "{line}\n").join("")) catch failure { return report_failure(failure) }
+  0
+}
+
 fn main() -> u8 {
   // Only the vote prints anything but help, and its exit code is the command's.
-  claim never uses Stdout except [hold_vote, cli.read, cli.report]
-  claim hold_vote.calls.size == 1 - cli.report.calls.size
+  claim never uses Stdout except [hold_vote, print_help, cli.read, cli.report]
+  claim hold_vote.calls.size == 1 - cli.report.calls.size - print_help.calls.size
   claim every hold_vote returned code { result == code }
   claim if hold_vote failed _ { result >= 2 }
 
@@ -196,12 +209,10 @@ fn main() -> u8 {
   claim before cli.report(stop) { stop.reason is not :help }
   claim before Exit.quit(_) { false }
 
-  // Otherwise a second --liar would silently replace the first.
-  options = cli.read<Options>("fontvote", reject_repeats: true) catch e { return cli.report(e) }
-  hold_vote(options) catch failure {
-    match failure {
-      :bad_input(message) => exit_with(2, message)
-      :write_failed(message) => exit_with(3, message)
-    }
+  // Without `reject_repeats`, a second --liar would silently replace the first.
+  options = cli.read<Options>("fontvote", reject_repeats: true, prints_help: false) catch stop {
+    return if stop.reason is :help { print_help(stop.help) } else { cli.report(stop) }
   }
+
+  hold_vote(options) catch failure { report_failure(failure) }
 }

@@ -197,9 +197,18 @@ test "a wrong command line is refused" with scenarios {
   })
 }
 
+test "the help is printed on standard output, and no vote is held" with scenarios {
+  with_builds(() => {
+    result = run_command(each("--help", "-h", "good good good good good --help"))
+    expect result is CommandResult { exit_code: 0, stderr: "", .. }
+    expect result.stdout.starts_with("usage: fontvote [options] [BUILD...]\nHas five builders")
+    expect result.stdout.ends_with("\n  -h, --help\n")
+  })
+}
+
 test "a reader that goes away ends the tool with 141" with scenarios {
   with_builds(() => {
-    process = start_command("good good good good good")
+    process = start_command(each("good good good good good", "--help"))
     process.close_output()
     expect process.wait_for_exit(1m) == 141
   })
