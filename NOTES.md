@@ -1,16 +1,7 @@
 # Notes
 
 ## Open questions about the spec
-The ticket for `--majority` changes one number and doesn't mention the audit, but two of the audit's
-definitions relied on that number. Both are bent on just the votes where they'd break a rule below.
-1. **What's a false echo with `--majority`?** An honest builder can now echo a list that only two
-   builders have, if the liar sent it to that builder and not to all. Charging it would break rule 7.
-   So an echo isn't false, whoever sends it, if some honest builder got that list from three builders
-   in round 1. Any other echo of a list that only two have is still false. That includes one
-   from a liar that counted its own list as the third, when no honest builder got it.
-2. **Which list comes first when the release ties with another?** A release can now have two builders,
-   like the list that lost. Ties go by lowest builder, but it's the first list that's marked
-   `published`, and rule 8 says that must be the release. So the release wins the tie.
+None.
 
 ## Rules that must always hold
 With five builders, of which at most one lies, drops messages or sends them late, and with or without
@@ -64,5 +55,7 @@ With five builders, of which at most one lies, drops messages or sends them late
 - Every count in an audit has commas, as in `1,800 changed`, `and 1,795 more` and `1,200 moved`.
 - If a builder's first message for a round is of the wrong kind, the audit finds it silent in that
   round, even if one of the right kind follows in time. The vote didn't count that one either.
+- With `--majority`, whether an echo is false doesn't depend on who sends it. So a liar that counted
+  its own list as the third is charged, unless some honest builder also got that list from three.
 - A glyph that both lists have counts toward an audit's `order`, whether or not it has changed.
 - `--show` takes numbers up to 2^63 - 1, as `--seed` does, which is more than any list can hold.
