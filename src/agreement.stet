@@ -232,9 +232,5 @@ pub proof fn silence_helps_nobody(
   require setup.is_kept_by(before), is_faithful(inboxes, round, before, setup.liar)
   require every id in 0..builder_count { follows_rules(before[id], inboxes[id], after[id]) }
 
-  claim if is_unheard(inboxes, setup.liar) and setup.is_unaided(before) {
-    setup.is_unaided(after)
-  } by {
-    cases round
-  }
+  claim if is_unheard(inboxes, setup.liar) and setup.is_unaided(before) { setup.is_unaided(after) }
 }
