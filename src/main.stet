@@ -103,6 +103,7 @@ fn read_lists(options: Options) -> [GlyphList?; builder_count] {
 
 fn print(text: Str) {
   claim if succeeds { io.printed() == text.bytes }
+  claim if succeeds { io.with_stdout returned _ }
 
   io.with_stdout(add => add(text)) catch e {
     fail Failure.write_failed("the output is incomplete: {e.text()}")
