@@ -29,21 +29,21 @@ The last line goes to standard error. The exit code is 0 for a release, 1 for no
 or option, and 3 if the output couldn't be written. If its reader goes away, as with `| head`, it's 141.
 
 **The vote shows that builds match, and not that they're whole.** Builds that are empty or cut short
-alike can be published. A file that doesn't end in a line break still counts, but each builder that
-has one gets a warning on standard error. A file that was cut just after a line break gets none.
+alike can be published. A file that doesn't end in a line break still counts, but gets a warning on
+standard error, once for each builder. A file that was cut just after a line break gets none.
 
     fontvote: cut.csv: no line break at the end, so it may be cut short
 
 The files have no size limit, and are read whole before the timed rounds. So one that never ends holds
 up the run, and one that's too large for memory stops it with exit code 102, even if it's the liar's.
-A valid build usually takes about six times its size, and junk takes no more than a valid build can.
+A typical build takes about six times its size to read, and junk takes about that or less to refuse.
 
 `--liar N` makes one builder misbehave. Its file is the list that it wants published, and `--tactic`
 says how it goes about that. `--seed N` varies the delays and the liar's choices.
 
 | Tactic | The liar |
 |-|-|
-| `split` (the default, with a valid file) | backs the list that most honest builders built to some of them, and opposes it to the others |
+| `split` (the default, with a valid file) | takes the list that most honest builders built, backs it to some, and opposes it to the others |
 | `forge` | tells everyone to publish its own list |
 | `silent` (the default, without one) | sends nothing |
 | `drop` | follows the rules, but loses about half of its messages |
@@ -228,6 +228,6 @@ lists are compared, and at least one difference is always found.
 - That the liar's messages arrive as it sent them, and that only the first one on time counts.
 - That junk takes little memory to refuse: 1 MB of it, starting on the first line, the second or
   halfway down, has to fit in the 8 MB that a valid build of that size is given.
-- Size. The largest test has 262,140 glyphs in each build, and a vote on those takes about a second
-  and up to about 400 MB. An audit takes up to about two seconds and 500 MB, even if they all differ
-  or are shuffled.
+- Size. The largest test of valid builds has 262,140 glyphs in each, and a vote on those takes about a
+  second and up to about 400 MB. An audit takes up to about two seconds and 500 MB, even if they all
+  differ or are shuffled.

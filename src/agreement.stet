@@ -203,6 +203,8 @@ pub proof fn last_round_decides(setup: Setup, builders: Builders, one: BuilderId
   }
 }
 
+// The rest of this file shows that a liar that sends nothing helps no list to a release.
+
 // Nobody has a message from the liar.
 pub spec fn is_unheard(inboxes: Inboxes, liar: BuilderId?) -> Bool {
   every receiver in 0..builder_count {

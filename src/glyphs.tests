@@ -33,6 +33,12 @@ test "a bad row is refused with its line" {
   expect problem_in("a,1,x\n\"b,2,y") is some((3, :not_csv(_)))
 }
 
+test "a row with too many cells is refused at the line where it starts" {
+  expect problem_in("a,1,x\n\n\"b\nb\",2,y,{each("", "z", "\"z\nz\",")}\n")
+    == (4, :wrong_cell_count)
+  expect parse("\n\n\"a\nb\",c,d,e\n") fails InvalidList { line: 3, problem: :no_header }
+}
+
 test "a name that's listed twice can be told from one that looks like it" {
   (_, problem) = problem_in("A,1,x\nA ,1,x\nA ,1,x") else panic("the list is refused")
   expect problem.message() == `the glyph "A " is listed twice`
@@ -124,10 +130,4 @@ test "no junk takes more memory to refuse, on whichever line it starts" (pattern
     row = "{unit.repeat((large_size - start.size) / 2 / unit.size)},1,x\n"
     expect refusal_in_limited_memory(start + row + row) is not none
   }
-}
-
-test "a row with too many cells is refused at the line where it starts" {
-  expect problem_in("a,1,x\n\n\"b\nb\",2,y,{each("", "z", "\"z\nz\",")}\n")
-    == (4, :wrong_cell_count)
-  expect parse("\n\n\"a\nb\",c,d,e\n") fails InvalidList { line: 3, problem: :no_header }
 }

@@ -165,6 +165,8 @@ fn hold_vote(options: Options) -> u8 {
 
   lists = read_lists(options)
   builds: Builds = per_builder(id => lists[id] else Frozen.of([]))
+
+  // A machine that left no build has most likely crashed, so it only lies if it's told how.
   tactic = options.tactic else if lists.has(none) { :silent } else { :split }
   liar = options.liar.map(number => tactics.liar(number - 1, tactic, builds, options.seed))
   threshold: Threshold = if options.majority { :majority } else { :quorum }

@@ -153,6 +153,7 @@ pub fn run(builds: Builds, liar: Liar?, seed: Int, threshold: Threshold = :quoru
     // Only the liar's packets outlast a round.
     invariant every packet in network.in_flight { liar?.id == packet.sender }
 
+    // A silent liar has none, so only honest builders back any list.
     invariant if is_silent(liar) { network.in_flight.is_empty() and setup.is_unaided(builders) }
 
     inboxes = exchange(builders, liar, round, round_length * index, edit network, edit rng)
