@@ -42,7 +42,7 @@ test "a glyph that only the liar lacks still counts toward the order" {
   }
 }
 
-// A slow and plain version of `between`, written from NOTES.md.
+// A slow and plain version of `between`, written from the rules in NOTES.md and README.md.
 
 fn glyph_in(build: Build, name: Str) -> Glyph? {
   build.list.value.filter(glyph => glyph.name == name).first()
