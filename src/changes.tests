@@ -24,7 +24,7 @@ fn list_of(drafts: [Draft]) -> GlyphList {
   Frozen.of(glyphs)
 }
 
-// A slow and plain version of `compare`, written from the ticket.
+// A slow and plain version of `compare`, written from the rules in README.md.
 
 fn expected_changes(first: [Glyph], other: [Glyph]) -> List<Change> {
   var changes = List<Change>()

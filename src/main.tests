@@ -1,5 +1,5 @@
 // These tests run the real main on a simulated machine. Each calls `run_command` inside
-// `with_builds`, and writes any other file that it needs there.
+// `with_builds`, and writes any other file that it needs there. They're grouped by subject.
 import server/scenarios { CommandResult, run_command, start_command, write_file }
 
 with scenarios
@@ -31,6 +31,8 @@ fn with_builds(scene: fn()) {
   scenarios.run(main, autostart: false, files: files.map(x => (x.0, x.1.bytes)), scene)
 }
 
+// ---- The release.
+
 test "five matching builds are published" {
   with_builds(() => {
     expect run_command("good good good good good") == CommandResult {
@@ -54,13 +56,22 @@ test "an outvoted builder publishes the others' list, and is named" {
   })
 }
 
-test "a liar can't replace the honest builders' list" {
-  tactic = each(Tactic.all)
+// ---- The report, when there's no release.
+
+test "three matching builds are declined without --majority" {
+  expected = """
+    glyph           builders    width  outline
+    Bold/g          1, 2, 3       575  d93a07
+    Bold/g          4, 5          570  5a1f88
+    Bold/ampersand  1, 2, 3       765  2b6c9e
+    Bold/ampersand  4, 5      missing
+
+    """
   with_builds(() => {
-    result = run_command("forged good good good good --liar 1 --tactic {tactic.name}")
-    expect result == CommandResult {
-      stdout: good,
-      stderr: "fontvote: builders 2, 3, 4, 5 published 8 glyphs\n",
+    expect run_command("good good good stale stale") == CommandResult {
+      exit_code: 1,
+      stdout: expected,
+      stderr: "fontvote: builders 1, 2, 3, 4, 5 declined to publish\n",
     }
   })
 }
@@ -104,11 +115,16 @@ test "a difference in order is reported, and the liar's build isn't" {
   })
 }
 
-test "a trace leaves the release alone" {
+// ---- The liar, its tactics and the seed.
+
+test "a liar can't replace the honest builders' list" {
+  tactic = each(Tactic.all)
   with_builds(() => {
-    result = run_command("good good good good good --trace")
-    expect result is CommandResult { exit_code: 0, .. } and result.stdout == good
-    expect result.stderr.contains("round 6, until 600ms: builder 2 is king, and rules\n")
+    result = run_command("forged good good good good --liar 1 --tactic {tactic.name}")
+    expect result == CommandResult {
+      stdout: good,
+      stderr: "fontvote: builders 2, 3, 4, 5 published 8 glyphs\n",
+    }
   })
 }
 
@@ -133,24 +149,86 @@ test "the seed varies the liar's choices, if its tactic has any" {
   })
 }
 
-test "the vote that's held is the one that the options ask for" (
-  number: BuilderNumber,
-  tactic: Tactic,
-  seed: Int,
-  threshold: Threshold,
-) {
+test "split backs its own list if that's tied for the most builders" {
   with_builds(() => {
-    builds = per_builder(id => glyphs.parse(if id == 1 { stale } else { good }))
-    run = simulation.run(builds, tactics.liar(number - 1, tactic, builds, seed), seed, threshold)
-    flag = if threshold is :majority { " --majority" } else { "" }
-    options = "--liar {number} --tactic {tactic.name} --seed {seed} --trace{flag}"
-    expect run_command("good stale good good good {options}") == CommandResult {
-      exit_code: if run.release() is none { 1 } else { 0 },
-      stdout: report.outcome(run),
-      stderr: "{trace.of(run)}\nfontvote: {report.verdict(run)}\n",
+    expect run_command("stale stale good good good --liar 5 --majority") == CommandResult {
+      stdout: good,
+      stderr: "fontvote: builders 1, 2, 3, 4 published 8 glyphs; builders 1, 2 built another list\n",
     }
   })
 }
+
+test "split backs the lowest builder's list in a tie that its own isn't in" {
+  with_builds(() => {
+    expect run_command("stale stale good good forged --liar 5 --majority") == CommandResult {
+      stdout: stale,
+      stderr: "fontvote: builders 1, 2, 3, 4 published 7 glyphs; builders 3, 4 built another list\n",
+    }
+  })
+}
+
+// ---- --majority.
+
+test "three matching builds are published with --majority" {
+  with_builds(() => {
+    expect run_command("good good good stale stale --majority") == CommandResult {
+      stdout: good,
+      stderr: "fontvote: builders 1, 2, 3, 4, 5 published 8 glyphs; builders 4, 5 built another list\n",
+    }
+  })
+}
+
+test "two matching builds are no majority" {
+  expected = """
+    glyph           builders      width  outline
+    Regular/A       1, 2, 3, 4      640  9f2c41
+    Regular/A       5               640  bad0bad
+    Bold/g          1, 2, 5         575  d93a07
+    Bold/g          3, 4            570  5a1f88
+    Bold/ampersand  1, 2, 5         765  2b6c9e
+    Bold/ampersand  3, 4        missing
+
+    """
+  with_builds(() => {
+    expect run_command("good good stale stale forged --majority") == CommandResult {
+      exit_code: 1,
+      stdout: expected,
+      stderr: "fontvote: builders 1, 2, 3, 4, 5 declined to publish\n",
+    }
+  })
+}
+
+test "a liar can make two matching builds a majority" {
+  with_builds(() => {
+    result = run_command("good good stale stale stale --liar 5 --tactic forge --majority")
+    expect result == CommandResult {
+      stdout: stale,
+      stderr: "fontvote: builders 1, 2, 3, 4 published 7 glyphs; builders 1, 2 built another list\n",
+    }
+  })
+}
+
+// ---- --trace.
+
+test "a trace leaves the release alone" {
+  with_builds(() => {
+    result = run_command("good good good good good --trace")
+    expect result is CommandResult { exit_code: 0, .. } and result.stdout == good
+    expect result.stderr.contains("round 6, until 600ms: builder 2 is king, and rules\n")
+  })
+}
+
+test "the trace of a majority vote says that three are enough" {
+  with_builds(() => {
+    result = run_command("forged good good stale good --liar 1 --seed 2 --majority --trace")
+    expect result.exit_code == 0 and result.stdout == good
+    expect result.stderr.contains(
+      "round 2, until 200ms: everyone echoes the list that three sent\n"
+    )
+  })
+}
+
+// ---- --audit, with any other option.
 
 test "an audit is printed in place of the release or the report" {
   with_builds(() => {
@@ -168,15 +246,6 @@ test "an audit is printed in place of the release or the report" {
       no misconduct seen
 
       """
-  })
-}
-
-test "an audit's charges name the builder and the rounds" {
-  with_builds(() => {
-    expect run_command("good good good good good --liar 2 --tactic silent --audit").stdout
-      == "builders 1, 3, 4, 5: 8 glyphs, published\nbuilder 2: silent in rounds 1, 2, 3, 5, 6\n"
-    expect run_command("good good forged good good --liar 3 --tactic forge --audit").stdout
-      .ends_with("\nbuilder 3: false echo in round 2\n")
   })
 }
 
@@ -198,88 +267,6 @@ test "an audit changes neither the exit code nor anything on standard error" (
   })
 }
 
-test "a wrong command line is refused" {
-  arguments = each(
-    "",
-    "good good good good",
-    "good good good good good good",
-    "good good good good good --liar 0",
-    "good good good good good --liar 6",
-    "good good good good good --liar 1 --liar 2",
-    "good good good good good --tactic forge",
-    "good good good good good --liar 1 --tactic bribe",
-    "good good good good good --show 5",
-    "good good good good good --majority=3",
-    "good good good good good --audit --show -1",
-    "good good good good good --audit --show 1.5",
-    "good good good good good --audit --show 1 --show 2",
-  )
-
-  with_builds(() => {
-    expect run_command(arguments) is CommandResult { exit_code: 2, stdout: "", .. }
-  })
-}
-
-test "the help is printed on standard output, and no vote is held" {
-  with_builds(() => {
-    result = run_command(each("--help", "-h", "good good good good good --help"))
-    expect result is CommandResult { exit_code: 0, stderr: "", .. }
-    expect result.stdout.starts_with("usage: fontvote [options] [BUILD...]\nHas five builders")
-    expect result.stdout.ends_with("\n  -h, --help\n")
-  })
-}
-
-test "a reader that goes away ends the tool with 141" {
-  with_builds(() => {
-    process = start_command(each("good good good good good", "--help"))
-    process.close_output()
-    expect process.wait_for_exit(1m) == 141
-  })
-}
-
-test "a build that can't be read stops the run" {
-  with_builds(() => {
-    expect run_command("good good good good missing")
-      == CommandResult { exit_code: 2, stderr: "fontvote: missing: no such file or folder\n" }
-    expect run_command("good broken good good good") == CommandResult {
-      exit_code: 2,
-      stderr: "fontvote: broken: line 2: a width has to be a whole number from 0 to 9223372036854775807\n",
-    }
-  })
-}
-
-test "a liar's broken or missing file doesn't stop the honest builders' release" {
-  (file, problem) = each(
-    ("broken", "line 2: a width has to be a whole number from 0 to 9223372036854775807"),
-    ("missing", "no such file or folder"),
-  )
-
-  tactic = each([none] + Tactic.all.map(it => some(it)))
-  option = tactic.map(it => " --tactic {it.name}") else ""
-  ending = if tactic is none {
-    "the liar is taken to be silent"
-  } else {
-    "the liar's list is taken to be empty"
-  }
-
-  with_builds(() => {
-    expect run_command("{file} good good good good --liar 1{option}") == CommandResult {
-      stdout: good,
-      stderr: "fontvote: {file}: {problem}; {ending}\n"
-        + "fontvote: builders 2, 3, 4, 5 published 8 glyphs\n",
-    }
-  })
-}
-
-test "an honest builder's bad file stops the run, even when there's a liar" {
-  with_builds(() => {
-    expect run_command("good missing good good good --liar {each(1, 3)}")
-      == CommandResult { exit_code: 2, stderr: "fontvote: missing: no such file or folder\n" }
-  })
-}
-
-// The audit's worked examples, as its ticket gave them.
-
 test "an audit shows what an outvoted builder built" {
   expected = """
     builders 1, 2, 3, 4: 8 glyphs, published
@@ -294,64 +281,6 @@ test "an audit shows what an outvoted builder built" {
     expect run_command("good good good good stale --audit") == CommandResult {
       stdout: expected,
       stderr: "fontvote: builders 1, 2, 3, 4, 5 published 8 glyphs; builder 5 built another list\n",
-    }
-  })
-}
-
-test "an audit tells a lying machine from a bad build" {
-  expected = """
-    builders 2, 3, 4: 8 glyphs, published
-    builder 5: 7 glyphs
-      Bold/: 1 changed, 1 missing, 0 extra
-        Bold/g: width 570, not 575; outline 5a1f88, not d93a07
-        Bold/ampersand: missing
-    builder 1: two stories in rounds 1, 2, 3, 4, 5
-    builder 1: false echo in round 2
-
-    """
-  with_builds(() => {
-    expect run_command("forged good good good stale --liar 1 --audit") == CommandResult {
-      stdout: expected,
-      stderr: "fontvote: builders 2, 3, 4, 5 published 8 glyphs; builder 5 built another list\n",
-    }
-  })
-}
-
-test "an audit shows a forger's list and its false echo" {
-  expected = """
-    builders 1, 2, 4, 5: 8 glyphs, published
-    builder 3: 8 glyphs
-      Regular/: 1 changed, 0 missing, 0 extra
-        Regular/A: outline bad0bad, not 9f2c41
-    builder 3: false echo in round 2
-
-    """
-  with_builds(() => {
-    result = run_command("good good forged good good --liar 3 --tactic forge --audit")
-    expect result == CommandResult {
-      stdout: expected,
-      stderr: "fontvote: builders 1, 2, 4, 5 published 8 glyphs\n",
-    }
-  })
-}
-
-test "an audit of a silent liar with no file can show just the counts" {
-  expected = """
-    builders 3, 4, 5: 1 glyph
-    builder 1: 0 glyphs
-      no style: 0 changed, 1 missing, 0 extra
-        and 1 more
-    builder 2: silent in rounds 1, 2, 3, 5, 6
-
-    """
-  with_builds(() => {
-    write_file("one", csv_of(["A,600,a"]))
-    result = run_command("none missing one one one --liar 2 --tactic silent --audit --show 0")
-    expect result == CommandResult {
-      exit_code: 1,
-      stdout: expected,
-      stderr: "fontvote: missing: no such file or folder; the liar's list is taken to be empty\n"
-        + "fontvote: builders 1, 3, 4, 5 declined to publish\n",
     }
   })
 }
@@ -424,6 +353,88 @@ test "an audit shows five glyphs of a style, and doesn't charge a liar that kept
   })
 }
 
+test "an audit of a majority vote shows both outvoted lists" {
+  expected = """
+    builders 2, 4, 5: 8 glyphs, published
+    builder 1: 7 glyphs
+      Bold/: 1 changed, 1 missing, 0 extra
+        Bold/g: width 570, not 575; outline 5a1f88, not d93a07
+        Bold/ampersand: missing
+    builder 3: 8 glyphs
+      Regular/: 1 changed, 0 missing, 0 extra
+        Regular/A: outline bad0bad, not 9f2c41
+    no misconduct seen
+
+    """
+  with_builds(() => {
+    expect run_command("stale good forged good good --majority --audit") == CommandResult {
+      stdout: expected,
+      stderr: "fontvote: builders 1, 2, 3, 4, 5 published 8 glyphs; builders 1, 3 built another list\n",
+    }
+  })
+}
+
+test "an audit compares a list that tied and lost with the release" {
+  with_builds(() => {
+    options = "--liar 1 --tactic drop --seed 23 --majority --audit"
+    expect run_command("good stale good good stale {options}").stdout == """
+      builders 3, 4: 8 glyphs, published
+      builders 2, 5: 7 glyphs
+        Bold/: 1 changed, 1 missing, 0 extra
+          Bold/g: width 570, not 575; outline 5a1f88, not d93a07
+          Bold/ampersand: missing
+      builder 1: silent in rounds 1, 2, 3, 4, 5
+
+      """
+  })
+}
+
+test "an audit's charges name the builder and the rounds" {
+  with_builds(() => {
+    expect run_command("good good good good good --liar 2 --tactic silent --audit").stdout
+      == "builders 1, 3, 4, 5: 8 glyphs, published\nbuilder 2: silent in rounds 1, 2, 3, 5, 6\n"
+    expect run_command("good good forged good good --liar 3 --tactic forge --audit").stdout
+      .ends_with("\nbuilder 3: false echo in round 2\n")
+  })
+}
+
+test "an audit tells a lying machine from a bad build" {
+  expected = """
+    builders 2, 3, 4: 8 glyphs, published
+    builder 5: 7 glyphs
+      Bold/: 1 changed, 1 missing, 0 extra
+        Bold/g: width 570, not 575; outline 5a1f88, not d93a07
+        Bold/ampersand: missing
+    builder 1: two stories in rounds 1, 2, 3, 4, 5
+    builder 1: false echo in round 2
+
+    """
+  with_builds(() => {
+    expect run_command("forged good good good stale --liar 1 --audit") == CommandResult {
+      stdout: expected,
+      stderr: "fontvote: builders 2, 3, 4, 5 published 8 glyphs; builder 5 built another list\n",
+    }
+  })
+}
+
+test "an audit shows a forger's list and its false echo" {
+  expected = """
+    builders 1, 2, 4, 5: 8 glyphs, published
+    builder 3: 8 glyphs
+      Regular/: 1 changed, 0 missing, 0 extra
+        Regular/A: outline bad0bad, not 9f2c41
+    builder 3: false echo in round 2
+
+    """
+  with_builds(() => {
+    result = run_command("good good forged good good --liar 3 --tactic forge --audit")
+    expect result == CommandResult {
+      stdout: expected,
+      stderr: "fontvote: builders 1, 2, 4, 5 published 8 glyphs\n",
+    }
+  })
+}
+
 test "an audit gives a babbler all three charges" {
   expected = """
     builders 2, 3, 4: 8 glyphs
@@ -447,115 +458,40 @@ test "an audit gives a babbler all three charges" {
   })
 }
 
-test "--show is refused without --audit" {
-  with_builds(() => {
-    expect run_command("good good good good stale --show 3")
-      == CommandResult { exit_code: 2, stderr: "fontvote: --show needs --audit (see --help)\n" }
-  })
-}
-
-// The worked examples of --majority, as its ticket gave them.
-
-test "three matching builds are published with --majority" {
-  with_builds(() => {
-    expect run_command("good good good stale stale --majority") == CommandResult {
-      stdout: good,
-      stderr: "fontvote: builders 1, 2, 3, 4, 5 published 8 glyphs; builders 4, 5 built another list\n",
-    }
-  })
-}
-
-test "three matching builds are declined without --majority" {
+test "an audit of a silent liar with no file can show just the counts" {
   expected = """
-    glyph           builders    width  outline
-    Bold/g          1, 2, 3       575  d93a07
-    Bold/g          4, 5          570  5a1f88
-    Bold/ampersand  1, 2, 3       765  2b6c9e
-    Bold/ampersand  4, 5      missing
+    builders 3, 4, 5: 1 glyph
+    builder 1: 0 glyphs
+      no style: 0 changed, 1 missing, 0 extra
+        and 1 more
+    builder 2: silent in rounds 1, 2, 3, 5, 6
 
     """
   with_builds(() => {
-    expect run_command("good good good stale stale") == CommandResult {
+    write_file("one", csv_of(["A,600,a"]))
+    result = run_command("none missing one one one --liar 2 --tactic silent --audit --show 0")
+    expect result == CommandResult {
       exit_code: 1,
       stdout: expected,
-      stderr: "fontvote: builders 1, 2, 3, 4, 5 declined to publish\n",
-    }
-  })
-}
-
-test "a majority publishes despite a crashed machine and a stale one" {
-  with_builds(() => {
-    result = run_command("stale missing good good good --liar 2 --tactic silent --majority")
-    expect result == CommandResult {
-      stdout: good,
       stderr: "fontvote: missing: no such file or folder; the liar's list is taken to be empty\n"
-        + "fontvote: builders 1, 3, 4, 5 published 8 glyphs; builder 1 built another list\n",
+        + "fontvote: builders 1, 3, 4, 5 declined to publish\n",
     }
   })
 }
 
-test "the trace of a majority vote says that three are enough" {
+test "an audit charges a machine that left junk only with silence" {
   with_builds(() => {
-    result = run_command("forged good good stale good --liar 1 --seed 2 --majority --trace")
-    expect result.exit_code == 0 and result.stdout == good
-    expect result.stderr.contains(
-      "round 2, until 200ms: everyone echoes the list that three sent\n"
-    )
-  })
-}
-
-test "two matching builds are no majority" {
-  expected = """
-    glyph           builders      width  outline
-    Regular/A       1, 2, 3, 4      640  9f2c41
-    Regular/A       5               640  bad0bad
-    Bold/g          1, 2, 5         575  d93a07
-    Bold/g          3, 4            570  5a1f88
-    Bold/ampersand  1, 2, 5         765  2b6c9e
-    Bold/ampersand  3, 4        missing
-
-    """
-  with_builds(() => {
-    expect run_command("good good stale stale forged --majority") == CommandResult {
-      exit_code: 1,
-      stdout: expected,
-      stderr: "fontvote: builders 1, 2, 3, 4, 5 declined to publish\n",
-    }
-  })
-}
-
-test "a liar can make two matching builds a majority" {
-  with_builds(() => {
-    result = run_command("good good stale stale stale --liar 5 --tactic forge --majority")
+    write_file("junk", "error: the build was killed\n")
+    result = run_command("junk good good good good --liar 1 --audit")
     expect result == CommandResult {
-      stdout: stale,
-      stderr: "fontvote: builders 1, 2, 3, 4 published 7 glyphs; builders 1, 2 built another list\n",
+      stdout: "builders 2, 3, 4, 5: 8 glyphs, published\n"
+        + "builder 1: silent in rounds 1, 2, 3, 4, 5\n",
+      stderr: "fontvote: junk: line 1: expected the header glyph,width,outline; "
+        + "the liar is taken to be silent\n"
+        + "fontvote: builders 2, 3, 4, 5 published 8 glyphs\n",
     }
   })
 }
-
-test "an audit of a majority vote shows both outvoted lists" {
-  expected = """
-    builders 2, 4, 5: 8 glyphs, published
-    builder 1: 7 glyphs
-      Bold/: 1 changed, 1 missing, 0 extra
-        Bold/g: width 570, not 575; outline 5a1f88, not d93a07
-        Bold/ampersand: missing
-    builder 3: 8 glyphs
-      Regular/: 1 changed, 0 missing, 0 extra
-        Regular/A: outline bad0bad, not 9f2c41
-    no misconduct seen
-
-    """
-  with_builds(() => {
-    expect run_command("stale good forged good good --majority --audit") == CommandResult {
-      stdout: expected,
-      stderr: "fontvote: builders 1, 2, 3, 4, 5 published 8 glyphs; builders 1, 3 built another list\n",
-    }
-  })
-}
-
-// The ticket gave no example of these two, where a liar helps two honest builders to a release.
 
 test "an audit doesn't charge the honest builders that echoed the liar's majority" {
   with_builds(() => {
@@ -572,22 +508,62 @@ test "an audit doesn't charge the honest builders that echoed the liar's majorit
   })
 }
 
-test "an audit compares a list that tied and lost with the release" {
-  with_builds(() => {
-    options = "--liar 1 --tactic drop --seed 23 --majority --audit"
-    expect run_command("good stale good good stale {options}").stdout == """
-      builders 3, 4: 8 glyphs, published
-      builders 2, 5: 7 glyphs
-        Bold/: 1 changed, 1 missing, 0 extra
-          Bold/g: width 570, not 575; outline 5a1f88, not d93a07
-          Bold/ampersand: missing
-      builder 1: silent in rounds 1, 2, 3, 4, 5
+// ---- The honest builders' files.
 
-      """
+test "a build that can't be read stops the run" {
+  with_builds(() => {
+    expect run_command("good good good good missing")
+      == CommandResult { exit_code: 2, stderr: "fontvote: missing: no such file or folder\n" }
+    expect run_command("good broken good good good") == CommandResult {
+      exit_code: 2,
+      stderr: "fontvote: broken: line 2: a width has to be a whole number from 0 to 9223372036854775807\n",
+    }
   })
 }
 
-// A liar with no valid file.
+test "an honest builder's bad file stops the run, even when there's a liar" {
+  with_builds(() => {
+    expect run_command("good missing good good good --liar {each(1, 3)}")
+      == CommandResult { exit_code: 2, stderr: "fontvote: missing: no such file or folder\n" }
+  })
+}
+
+// ---- A liar with no valid file.
+
+test "a liar's broken or missing file doesn't stop the honest builders' release" {
+  (file, problem) = each(
+    ("broken", "line 2: a width has to be a whole number from 0 to 9223372036854775807"),
+    ("missing", "no such file or folder"),
+  )
+
+  tactic = each([none] + Tactic.all.map(it => some(it)))
+  option = tactic.map(it => " --tactic {it.name}") else ""
+  ending = if tactic is none {
+    "the liar is taken to be silent"
+  } else {
+    "the liar's list is taken to be empty"
+  }
+
+  with_builds(() => {
+    expect run_command("{file} good good good good --liar 1{option}") == CommandResult {
+      stdout: good,
+      stderr: "fontvote: {file}: {problem}; {ending}\n"
+        + "fontvote: builders 2, 3, 4, 5 published 8 glyphs\n",
+    }
+  })
+}
+
+test "a liar's row of commas doesn't stop the release" {
+  with_builds(() => {
+    write_file("commas", csv_of([",".repeat(5000)]))
+    expect run_command("commas good good good good --liar 1") == CommandResult {
+      stdout: good,
+      stderr: "fontvote: commas: line 2: expected a glyph, a width and an outline; "
+        + "the liar is taken to be silent\n"
+        + "fontvote: builders 2, 3, 4, 5 published 8 glyphs\n",
+    }
+  })
+}
 
 test "a crashed machine doesn't help two stale builds to a release" {
   expected = """
@@ -609,28 +585,13 @@ test "a crashed machine doesn't help two stale builds to a release" {
   })
 }
 
-test "an audit charges a machine that left junk only with silence" {
+test "a majority publishes despite a crashed machine and a stale one" {
   with_builds(() => {
-    write_file("junk", "error: the build was killed\n")
-    result = run_command("junk good good good good --liar 1 --audit")
+    result = run_command("stale missing good good good --liar 2 --tactic silent --majority")
     expect result == CommandResult {
-      stdout: "builders 2, 3, 4, 5: 8 glyphs, published\n"
-        + "builder 1: silent in rounds 1, 2, 3, 4, 5\n",
-      stderr: "fontvote: junk: line 1: expected the header glyph,width,outline; "
-        + "the liar is taken to be silent\n"
-        + "fontvote: builders 2, 3, 4, 5 published 8 glyphs\n",
-    }
-  })
-}
-
-test "a liar's row of commas doesn't stop the release" {
-  with_builds(() => {
-    write_file("commas", csv_of([",".repeat(5000)]))
-    expect run_command("commas good good good good --liar 1") == CommandResult {
       stdout: good,
-      stderr: "fontvote: commas: line 2: expected a glyph, a width and an outline; "
-        + "the liar is taken to be silent\n"
-        + "fontvote: builders 2, 3, 4, 5 published 8 glyphs\n",
+      stderr: "fontvote: missing: no such file or folder; the liar's list is taken to be empty\n"
+        + "fontvote: builders 1, 3, 4, 5 published 8 glyphs; builder 1 built another list\n",
     }
   })
 }
@@ -652,7 +613,7 @@ test "a liar still lies if it's given a tactic, or a valid file of no glyphs" {
   })
 }
 
-// Builds that were cut short.
+// ---- Files that were cut short.
 
 fn cut_warning(file: Str) -> Text {
   "fontvote: {file}: no line break at the end, so it may be cut short\n"
@@ -731,22 +692,71 @@ test "a file that's refused isn't also said to be cut short" {
   })
 }
 
-// The list that `split` backs when the honest builders are two against two.
+// ---- The command line and the help.
 
-test "split backs its own list if that's tied for the most builders" {
+test "the vote that's held is the one that the options ask for" (
+  number: BuilderNumber,
+  tactic: Tactic,
+  seed: Int,
+  threshold: Threshold,
+) {
   with_builds(() => {
-    expect run_command("stale stale good good good --liar 5 --majority") == CommandResult {
-      stdout: good,
-      stderr: "fontvote: builders 1, 2, 3, 4 published 8 glyphs; builders 1, 2 built another list\n",
+    builds = per_builder(id => glyphs.parse(if id == 1 { stale } else { good }))
+    run = simulation.run(builds, tactics.liar(number - 1, tactic, builds, seed), seed, threshold)
+    flag = if threshold is :majority { " --majority" } else { "" }
+    options = "--liar {number} --tactic {tactic.name} --seed {seed} --trace{flag}"
+    expect run_command("good stale good good good {options}") == CommandResult {
+      exit_code: if run.release() is none { 1 } else { 0 },
+      stdout: report.outcome(run),
+      stderr: "{trace.of(run)}\nfontvote: {report.verdict(run)}\n",
     }
   })
 }
 
-test "split backs the lowest builder's list in a tie that its own isn't in" {
+test "a wrong command line is refused" {
+  arguments = each(
+    "",
+    "good good good good",
+    "good good good good good good",
+    "good good good good good --liar 0",
+    "good good good good good --liar 6",
+    "good good good good good --liar 1 --liar 2",
+    "good good good good good --tactic forge",
+    "good good good good good --liar 1 --tactic bribe",
+    "good good good good good --show 5",
+    "good good good good good --majority=3",
+    "good good good good good --audit --show -1",
+    "good good good good good --audit --show 1.5",
+    "good good good good good --audit --show 1 --show 2",
+  )
+
   with_builds(() => {
-    expect run_command("stale stale good good forged --liar 5 --majority") == CommandResult {
-      stdout: stale,
-      stderr: "fontvote: builders 1, 2, 3, 4 published 7 glyphs; builders 3, 4 built another list\n",
-    }
+    expect run_command(arguments) is CommandResult { exit_code: 2, stdout: "", .. }
+  })
+}
+
+test "--show is refused without --audit" {
+  with_builds(() => {
+    expect run_command("good good good good stale --show 3")
+      == CommandResult { exit_code: 2, stderr: "fontvote: --show needs --audit (see --help)\n" }
+  })
+}
+
+test "the help is printed on standard output, and no vote is held" {
+  with_builds(() => {
+    result = run_command(each("--help", "-h", "good good good good good --help"))
+    expect result is CommandResult { exit_code: 0, stderr: "", .. }
+    expect result.stdout.starts_with("usage: fontvote [options] [BUILD...]\nHas five builders")
+    expect result.stdout.ends_with("\n  -h, --help\n")
+  })
+}
+
+// ---- Output that can't be written. test/run.sh tries a full disk.
+
+test "a reader that goes away ends the tool with 141" {
+  with_builds(() => {
+    process = start_command(each("good good good good good", "--help"))
+    process.close_output()
+    expect process.wait_for_exit(1m) == 141
   })
 }
