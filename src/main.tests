@@ -115,6 +115,49 @@ test "a difference in order is reported, and the liar's build isn't" {
   })
 }
 
+test "a report spells out a name that looks like another, and shows the order too" {
+  expected = """
+    glyph      builders  width  outline
+    "\\u\{410\}"  1, 3, 5     640  c
+    "\\u\{410\}"  2, 4       1200  c
+    C          1, 3, 5     610  "x "
+    C          2, 4        610  x
+    The glyphs' order differs, starting where
+      B is next for builders 1, 3, 5
+      C is next for builders 2, 4
+
+    """
+  with_builds(() => {
+    write_file("one", csv_of(["A,640,a", "\u{410},640,c", "B,600,b", "C,610,x "]))
+    write_file("two", csv_of(["A,640,a", "\u{410},1200,c", "C,610,x", "B,600,b"]))
+    expect run_command("one two one two one") == CommandResult {
+      exit_code: 1,
+      stdout: expected,
+      stderr: "fontvote: builders 1, 2, 3, 4, 5 declined to publish\n",
+    }
+  })
+}
+
+test "a long name sticks out of its column in the report" {
+  name = "n".repeat(81)
+  expected = """
+    glyph  builders    width  outline
+    {name}  1, 2, 3         1  x
+    {name}  4, 5      missing
+    A      1, 2, 3         2  y
+    A      4, 5      missing
+
+    """
+  with_builds(() => {
+    write_file("long", csv_of(["{name},1,x", "A,2,y"]))
+    expect run_command("long long long none none") == CommandResult {
+      exit_code: 1,
+      stdout: expected,
+      stderr: "fontvote: builders 1, 2, 3, 4, 5 declined to publish\n",
+    }
+  })
+}
+
 // ---- The liar, its tactics and the seed.
 
 test "a liar can't replace the honest builders' list" {
@@ -167,7 +210,7 @@ test "split backs the lowest builder's list in a tie that its own isn't in" {
   })
 }
 
-// ---- --majority.
+// ---- Voting with --majority.
 
 test "three matching builds are published with --majority" {
   with_builds(() => {
@@ -208,7 +251,7 @@ test "a liar can make two matching builds a majority" {
   })
 }
 
-// ---- --trace.
+// ---- The trace.
 
 test "a trace leaves the release alone" {
   with_builds(() => {
@@ -228,7 +271,15 @@ test "the trace of a majority vote says that three are enough" {
   })
 }
 
-// ---- --audit, with any other option.
+test "a trace puts a message of the wrong kind in parentheses" {
+  with_builds(() => {
+    result = run_command("forged good good good good --liar 1 --tactic babble --seed 3 --trace")
+    expect result.exit_code == 0 and result.stdout == good
+    expect result.stderr.contains("to 5  (build b)  yes  yes  yes  yes  is firm on yes\n")
+  })
+}
+
+// ---- The audit, with any other option.
 
 test "an audit is printed in place of the release or the report" {
   with_builds(() => {
@@ -389,6 +440,25 @@ test "an audit compares a list that tied and lost with the release" {
   })
 }
 
+test "an audit puts a release first, though lower builders have a list that ties with it" {
+  expected = """
+    builders 3, 4: 7 glyphs, published
+    builders 1, 2: 8 glyphs
+      Bold/: 1 changed, 0 missing, 1 extra
+        Bold/g: width 575, not 570; outline d93a07, not 5a1f88
+        Bold/ampersand: extra
+    builder 5: silent in rounds 1, 2, 3, 5
+
+    """
+  with_builds(() => {
+    options = "--liar 5 --tactic drop --seed 4 --majority --audit"
+    expect run_command("good good stale stale stale {options}") == CommandResult {
+      stdout: expected,
+      stderr: "fontvote: builders 1, 2, 3, 4 published 7 glyphs; builders 1, 2 built another list\n",
+    }
+  })
+}
+
 test "an audit's charges name the builder and the rounds" {
   with_builds(() => {
     expect run_command("good good good good good --liar 2 --tactic silent --audit").stdout
@@ -508,7 +578,44 @@ test "an audit doesn't charge the honest builders that echoed the liar's majorit
   })
 }
 
+test "with --majority at two against two, a machine that only drops can be charged a false echo" {
+  expected = """
+    builders 1, 2: 8 glyphs
+    builders 3, 4: 7 glyphs
+      Bold/: 1 changed, 1 missing, 0 extra
+        Bold/g: width 570, not 575; outline 5a1f88, not d93a07
+        Bold/ampersand: missing
+    builder 5: silent in rounds 1, 2, 3, 5
+    builder 5: false echo in round 2
+
+    """
+  with_builds(() => {
+    options = "--liar 5 --tactic drop --seed 15 --majority --audit"
+    expect run_command("good good stale stale stale {options}") == CommandResult {
+      exit_code: 1,
+      stdout: expected,
+      stderr: "fontvote: builders 1, 2, 3, 4 declined to publish\n",
+    }
+  })
+}
+
 // ---- The honest builders' files.
+
+test "line endings, quotes, leading zeros and blank lines don't make another build" {
+  plain = csv_of(["A,640,a-1", `"comma,alt",0,"say ""b"""`, "Léger/é,530,c-1"])
+  quoted = csv_of([`"A","640","a-1"`, `"comma,alt","0","say ""b"""`, `"Léger/é",530,"c-1"`])
+  with_builds(() => {
+    write_file("plain", plain)
+    write_file("crlf", "\u{feff}" + plain.replace("\n", "\r\n"))
+    write_file("quoted", quoted)
+    write_file("zeros", plain.replace(",640,", ",00640,").replace(",0,", ",000,"))
+    write_file("gaps", plain.replace("\n", "\n\n"))
+    expect run_command("plain crlf quoted zeros gaps") == CommandResult {
+      stdout: plain,
+      stderr: "fontvote: builders 1, 2, 3, 4, 5 published 3 glyphs\n",
+    }
+  })
+}
 
 test "a build that can't be read stops the run" {
   with_builds(() => {
@@ -525,6 +632,16 @@ test "an honest builder's bad file stops the run, even when there's a liar" {
   with_builds(() => {
     expect run_command("good missing good good good --liar {each(1, 3)}")
       == CommandResult { exit_code: 2, stderr: "fontvote: missing: no such file or folder\n" }
+  })
+}
+
+test "an honest builder's glyph that's listed twice stops the run" {
+  with_builds(() => {
+    write_file("twice.csv", csv_of(["A,640,a", "B,600,b", "A,640,a"]))
+    expect run_command("forged good twice.csv good good --liar 1") == CommandResult {
+      exit_code: 2,
+      stderr: "fontvote: twice.csv: line 4: the glyph A is listed twice\n",
+    }
   })
 }
 
@@ -732,6 +849,13 @@ test "a wrong command line is refused" {
 
   with_builds(() => {
     expect run_command(arguments) is CommandResult { exit_code: 2, stdout: "", .. }
+  })
+}
+
+test "--tactic is refused without --liar" {
+  with_builds(() => {
+    expect run_command("good good good good good --tactic forge")
+      == CommandResult { exit_code: 2, stderr: "fontvote: --tactic needs a --liar (see --help)\n" }
   })
 }
 
