@@ -1,16 +1,16 @@
 import ./glyphs { GlyphList }
 import ./protocol { per_builder }
-
-fn glyph(name: Str, width: Int = 1, outline: Str = "x") -> Glyph { Glyph { name, width, outline } }
+import ./samples { glyph, run_of }
 
 // The lines under the last builder's list, when the other four built the first.
 fn differences(first: List<Glyph>, last: List<Glyph>, max_shown: Int = 5) -> List<Text> {
   builds: [GlyphList; 5] = per_builder(id => Frozen.of(if id < 4 { first } else { last }))
-  lines = of(simulation.run(builds, none, 0), max_shown).lines()
+  lines = of(run_of(builds), max_shown).lines()
   lines[2..lines.size - 1].map(line => copy line)
 }
 
-fn numbered(prefix: Str, count: Int, width: Int = 1) -> List<Glyph> {
+// The names are the prefix and then 0, 1, 2 and so on.
+fn glyph_series(prefix: Str, count: Int, width: Int = 1) -> List<Glyph> {
   List.filled_by(count, at => glyph("{prefix}{at}", width))
 }
 
@@ -25,7 +25,7 @@ test "a changed glyph shows only the parts that differ" {
 }
 
 test "each group shows its first glyphs, and counts the rest" {
-  first = numbered("a/", 3) + numbered("b/", 2)
+  first = glyph_series("a/", 3) + glyph_series("b/", 2)
   expect differences(first, [], 2) == [
     "  a/: 0 changed, 3 missing, 0 extra",
     "    a/0: missing",
@@ -40,8 +40,8 @@ test "each group shows its first glyphs, and counts the rest" {
 }
 
 test "counts have commas, and widths don't" {
-  first = numbered("a/", 1000, 2048) + numbered("a/old", 1001)
-  last = numbered("a/", 1000, 4096) + numbered("a/new", 1002)
+  first = glyph_series("a/", 1000, 2048) + glyph_series("a/old", 1001)
+  last = glyph_series("a/", 1000, 4096) + glyph_series("a/new", 1002)
   expect differences(first, last, 1) == [
     "  a/: 1,000 changed, 1,001 missing, 1,002 extra",
     "    a/0: width 4096, not 2048",
@@ -60,7 +60,7 @@ test "a name, a style and a label are each quoted only if they need it" {
 }
 
 test "the order comes last, and only if a glyph that both lists have must move" {
-  first = numbered("", 1002)
+  first = glyph_series("", 1002)
   expect differences(first, first.reversed()) == ["  order: 1,001 moved"]
   expect differences(first, first[1..] + [glyph("0", 2)])
     == ["  no style: 1 changed, 0 missing, 0 extra", "    0: width 2, not 1", "  order: 1 moved"]

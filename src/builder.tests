@@ -1,7 +1,5 @@
 import ./protocol { rounds }
-import ./samples { Sample }
-
-fn good() -> GlyphList { Sample.good.list() }
+import ./samples { good, Sample }
 
 // Makes an inbox from one character for each sender. Here g and w are builds of the good and the
 // wider list, G and W are their echoes, 0 is an echo of no list, y and n are votes, and a dot is

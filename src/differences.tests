@@ -1,13 +1,11 @@
-import ./samples { Sample }
+import ./samples { glyph, Sample }
 
-fn numbered(lists: [GlyphList]) -> List<Build> {
+fn builds_of(lists: [GlyphList]) -> List<Build> {
   List.filled_by(lists.size, builder => Build { builder, list: lists[builder] })
 }
 
 // A list with one glyph for each letter.
-fn spelled(letters: Str) -> GlyphList {
-  Frozen.of(letters.chars.map(letter => Glyph { name: "{letter}", width: 1, outline: "x" }))
-}
+fn spelled(letters: Str) -> GlyphList { Frozen.of(letters.chars.map(letter => glyph("{letter}"))) }
 
 test "each version of a glyph is listed with its builders" {
   lists = [Sample.good, :wider, :good, :short].map(sample => sample.list())
@@ -17,25 +15,25 @@ test "each version of a glyph is listed with its builders" {
     Version { glyph: none, builders: [3] },
   ]
 
-  expect between(numbered(lists))
+  expect between(builds_of(lists))
     == Differences { glyphs: [Difference { name: "B", versions }], order: [] }
 }
 
 test "a missing glyph doesn't put the others out of order" {
-  found = between(numbered([spelled("abc"), spelled("bc"), spelled("bdc")]))
+  found = between(builds_of([spelled("abc"), spelled("bc"), spelled("bdc")]))
   expect found.glyphs.map(glyph => glyph.name) == ["a", "d"]
   expect found.order.is_empty()
 }
 
 test "the first place where the order differs is found" {
-  expect between(numbered([spelled("abcd"), spelled("acdb"), spelled("abdc")])) == Differences {
+  expect between(builds_of([spelled("abcd"), spelled("acdb"), spelled("abdc")])) == Differences {
     glyphs: [],
     order: [Branch { name: "b", builders: [0, 2] }, Branch { name: "c", builders: [1] }],
   }
 }
 
 test "a glyph that only the liar lacks still counts toward the order" {
-  builds = numbered([spelled("b"), spelled("ab"), spelled("ab"), spelled("ba"), spelled("ab")])
+  builds = builds_of([spelled("b"), spelled("ab"), spelled("ab"), spelled("ba"), spelled("ab")])
   expect between(builds[1..]) == Differences {
     glyphs: [],
     order: [Branch { name: "a", builders: [1, 2, 4] }, Branch { name: "b", builders: [3] }],
@@ -99,7 +97,7 @@ type Small = Int where 0 <= it < 5
 
 // The builds that the command compares: all five, or the four that aren't the liar's.
 fn honest(lists: [GlyphList], liar: BuilderId?) -> List<Build> {
-  numbered(lists).filter(build => liar != build.builder)
+  builds_of(lists).filter(build => liar != build.builder)
 }
 
 fn check(builds: [Build]) {

@@ -1,6 +1,7 @@
 // These tests run the real main on a simulated machine. Each calls `run_command` inside
 // `with_builds`, and writes any other file that it needs there. They're grouped by subject.
 import server/scenarios { CommandResult, run_command, start_command, write_file }
+import ./samples { run_of }
 
 with scenarios
 
@@ -819,7 +820,7 @@ test "the vote that's held is the one that the options ask for" (
 ) {
   with_builds(() => {
     builds = per_builder(id => glyphs.parse(if id == 1 { stale } else { good }))
-    run = simulation.run(builds, tactics.liar(number - 1, tactic, builds, seed), seed, threshold)
+    run = run_of(builds, (number - 1, tactic), seed, threshold)
     flag = if threshold is :majority { " --majority" } else { "" }
     options = "--liar {number} --tactic {tactic.name} --seed {seed} --trace{flag}"
     expect run_command("good stale good good good {options}") == CommandResult {

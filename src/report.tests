@@ -1,7 +1,6 @@
 import ./glyphs { Glyph, GlyphList }
 import ./protocol { per_builder }
-import ./samples { lists_of, Sample }
-import ./simulation
+import ./samples { glyph, lists_of, run_of, Sample }
 import ./tables { cells_in }
 import ./tactics { Tactic }
 
@@ -11,11 +10,7 @@ test "the table says what each honest builder built, for just the glyphs that di
   seed: Int,
 ) {
   builds = lists_of(samples)
-  run = simulation.run(
-    builds,
-    liar.map(((id, tactic)) => tactics.liar(id, tactic, builds, seed)),
-    seed,
-  )
+  run = run_of(builds, liar, seed)
   if run.release() is not none { return }
 
   // One row for each glyph and each builder, so that neither their order nor their grouping counts.
@@ -42,10 +37,8 @@ test "the table says what each honest builder built, for just the glyphs that di
 
 // The report when the first three builders built one list, and the other two another.
 fn report_of(three: List<Glyph>, two: List<Glyph>) -> Text {
-  outcome(simulation.run(per_builder(id => Frozen.of(if id < 3 { three } else { two })), none, 0))
+  outcome(run_of(per_builder(id => Frozen.of(if id < 3 { three } else { two }))))
 }
-
-fn glyph(name: Str, width: Int = 1, outline: Str = "x") -> Glyph { Glyph { name, width, outline } }
 
 test "glyphs that differ and glyphs that are out of order are both reported" {
   expect report_of([glyph("A"), glyph("B"), glyph("C")], [glyph("A", 2), glyph("C"), glyph("B")])
@@ -183,10 +176,9 @@ test "the report's size is in proportion to the builds'" (count: Count, length: 
 
 test "the last line names the outvoted builder, unless it's the liar" {
   builds = lists_of([:good, :good, :short, :good, :good])
-  expect verdict(simulation.run(builds, none, 0))
+  expect verdict(run_of(builds))
     == "builders 1, 2, 3, 4, 5 published 2 glyphs; builder 3 built another list"
-  expect verdict(simulation.run(builds, tactics.liar(2, :forge, builds, 0), 0))
-    == "builders 1, 2, 4, 5 published 2 glyphs"
-  expect verdict(simulation.run(builds, tactics.liar(0, :forge, builds, 0), 0))
+  expect verdict(run_of(builds, (2, :forge))) == "builders 1, 2, 4, 5 published 2 glyphs"
+  expect verdict(run_of(builds, (0, :forge)))
     == "builders 2, 3, 4, 5 published 2 glyphs; builder 3 built another list"
 }

@@ -1,19 +1,8 @@
-import ./samples { lists_of, Sample }
-
-fn good() -> GlyphList { Sample.good.list() }
+import ./samples { good, lists_of, run_with_moves, Sample, tell }
 
 // What each honest builder publishes.
 fn releases(ended: Run) -> List<GlyphList?> {
   ended.builders.filter(builder => ended.is_honest(builder.id)).map(builder => builder.release())
-}
-
-fn tell(
-  round: Round,
-  receivers: [BuilderId],
-  message: Message,
-  delay: Duration = 50ms,
-) -> List<Move> {
-  receivers.map(receiver => Move { round, receiver, says: :lie(message), delay })
 }
 
 test "without a liar, it takes four matching builds to publish" (samples: [Sample; 5], seed: Int) {
@@ -32,13 +21,12 @@ test "by majority and without a liar, it takes three matching builds" (
 }
 
 test "a silent builder can't stop a release" {
-  silent = Liar { id: each(0..5), moves: [] }
-  expect releases(run([good(); 5], silent, 0)) == List.filled(4, some(good()))
+  expect releases(run_with_moves([good(); 5], each(0..5), [])) == List.filled(4, some(good()))
 }
 
 // Three honest builders agree, so the liar, which is the first king, holds the balance.
 fn close_run(moves: List<Move>) -> Run {
-  run(lists_of([:short, :good, :good, :good, :wider]), Liar { id: 0, moves }, 0)
+  run_with_moves(lists_of([:short, :good, :good, :good, :wider]), 0, moves)
 }
 
 // Backs the good list so that only the last two builders vote for it.
@@ -77,7 +65,7 @@ test "by majority, a liar can have honest builders back two lists, but not publi
     + tell(:echoes, [3, 4], :echo(wider))
   for round in rounds[2..] { moves += tell(round, [1, 2, 3, 4], :vote(true)) }
 
-  ended = run(builds, Liar { id: 0, moves }, 0, :majority)
+  ended = run_with_moves(builds, 0, moves, :majority)
   expect ended.builders[1].candidate == good() and ended.builders[4].candidate == wider
   expect releases(ended) == [none, none, none, none]
 }
@@ -148,11 +136,7 @@ test "a lie reaches only the builder that it's told to, in its own round" (
 ) {
   round = each(rounds)
   lie: Message = :echo(Sample.short.list())
-  for record in run(
-    [good(); 5],
-    Liar { id: liar, moves: tell(round, [receiver], lie) },
-    0,
-  ).history {
+  for record in run_with_moves([good(); 5], liar, tell(round, [receiver], lie)).history {
     for id, inbox in record.inboxes {
       expect inbox.messages[liar]
         == if record.round == round and id == receiver { lie } else { none }

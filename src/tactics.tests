@@ -1,12 +1,8 @@
 import ./protocol { per_builder }
-import ./samples { lists_of, Sample }
-import ./simulation
-
-fn good() -> GlyphList { Sample.good.list() }
+import ./samples { good, lists_of, run_of, Sample }
 
 fn release(samples: [Sample; 5], id: BuilderId, tactic: Tactic, seed: Int) -> GlyphList? {
-  builds = lists_of(samples)
-  simulation.run(builds, liar(id, tactic, builds, seed), seed).release()
+  run_of(lists_of(samples), (id, tactic), seed).release()
 }
 
 test "no tactic stops the list that all the honest builders built" (seed: Int, own: Sample) {
@@ -44,7 +40,7 @@ test "a seed repeats its moves" (seed: Int, tactic: Tactic) {
 
 // What each builder heard from the liar in each round of a whole run.
 fn heard_from(id: BuilderId, tactic: Tactic, builds: Builds, seed: Int) -> List<List<Message?>> {
-  ended = simulation.run(builds, liar(id, tactic, builds, seed), seed)
+  ended = run_of(builds, (id, tactic), seed)
   ended.history.map(record => record.inboxes.map(inbox => inbox.messages[id]))
 }
 

@@ -1,12 +1,12 @@
 import ./protocol { rounds }
-import ./samples { lists_of, Sample }
-import ./simulation { Liar, Move }
+import ./samples { good, lists_of, run_of, run_with_moves, Sample, tell }
+import ./simulation { Move }
 import ./tables { cells_in }
 import ./tactics { Tactic }
 
 test "a lying king keeps the vote split, and the honest king settles it" {
   builds = lists_of([:redrawn, :good, :good, :good, :short])
-  expect of(simulation.run(builds, tactics.liar(0, :split, builds, 0), 0)) == """
+  expect of(run_of(builds, (0, :split))) == """
     builder 1 built list a, and is the liar
     builder 2 built list b
     builder 3 built list b
@@ -60,8 +60,7 @@ test "a lying king keeps the vote split, and the honest king settles it" {
 
 test "a late message is listed under its own round, and isn't heard" {
   unbuilt = Sample.short.list()
-  move = Move { round: :builds, receiver: 1, says: :lie(:build(unbuilt)), delay: 130ms }
-  text = of(simulation.run(lists_of([Sample.good; 5]), Liar { id: 0, moves: [move] }, 0))
+  text = of(run_with_moves([good(); 5], 0, tell(:builds, [1], :build(unbuilt), 130ms)))
   expect text.contains("to 2  -  a  a  a  a  will echo a\n")
   expect text.contains("too late: ? from 1 to 2, at 130ms\n\nround 2")
   expect text.count("too late") == 1
@@ -69,21 +68,18 @@ test "a late message is listed under its own round, and isn't heard" {
 
 test "a late message that the liar sends to itself isn't listed" {
   move = Move { round: :builds, receiver: 0, says: :truth, delay: 130ms }
-  text = of(simulation.run(lists_of([Sample.good; 5]), Liar { id: 0, moves: [move] }, 0))
+  text = of(run_with_moves([good(); 5], 0, [move]))
   expect not text.contains("too late")
 }
 
 test "a message of the wrong kind doesn't look like one that counts" {
-  good = Sample.good.list()
-  moves: List<Move> = [
-    Move { round: :builds, receiver: 1, says: :lie(:echo(good)), delay: 50ms },
-    Move { round: :builds, receiver: 2, says: :lie(:echo(good)), delay: 130ms },
-    Move { round: :echoes, receiver: 1, says: :lie(:build(good)), delay: 50ms },
-    Move { round: :echoes, receiver: 2, says: :lie(:vote(true)), delay: 50ms },
-  ]
+  moves = tell(:builds, [1], :echo(good()))
+    + tell(:builds, [2], :echo(good()), 130ms)
+    + tell(:echoes, [1], :build(good()))
+    + tell(:echoes, [2], :vote(true))
 
   builds = lists_of([:good, :good, :good, :good, :short])
-  text = of(simulation.run(builds, Liar { id: 0, moves }, 0))
+  text = of(run_with_moves(builds, 0, moves))
   expect text.contains("to 2  (echo a)  a  a  a  b  will echo none\n")
   expect text.contains("too late: (echo a) from 1 to 3, at 130ms\n")
   expect text.contains("to 2  (build a)   none")
@@ -129,8 +125,7 @@ test "what each builder is shown to do follows from what it's shown to hear" (
   var samples = [Sample.good; 5]
   samples[odd_one] = :short
   if threshold is :majority { samples[(odd_one + 1) % 5] = :short }
-  builds = lists_of(samples)
-  text = of(simulation.run(builds, tactics.liar(liar, tactic, builds, seed), seed, threshold))
+  text = of(run_of(lists_of(samples), (liar, tactic), seed, threshold))
   sections = text.split_text("\n\n").list()
   for index, round in rounds {
     rows = cells_in(sections[index + 1]).filter(row => row[0].starts_with("to "))
