@@ -5,9 +5,9 @@ import system
 import tasks { Exit }
 import ./audit
 import ./glyphs { GlyphList }
-import ./protocol { builder_count, per_builder, Threshold }
+import ./protocol { builder_count, BuilderId, per_builder, Threshold }
 import ./report
-import ./simulation { Builds }
+import ./simulation { Builds, Liar, Run }
 import ./tactics { Tactic }
 import ./trace
 
@@ -78,42 +78,44 @@ fn read_build(file: cli.File) -> GlyphList {
   list
 }
 
-// A bad file is just one more way to lie, so it mustn't stop the vote.
-fn read_liars_build(file: cli.File, tactic: Tactic?) -> GlyphList? {
-  read_build(file) catch failure {
-    instead = if tactic is none {
-      "the liar is taken to be silent"
-    } else {
-      "the liar's list is taken to be empty"
+// Returns the list that the liar wants published, and the tactic that it follows. A bad file is
+// just one more way to lie, so it mustn't stop the vote.
+fn read_liars_build(file: cli.File, asked_for: Tactic?) -> (GlyphList, Tactic) {
+  list = read_build(file) catch failure {
+    // A machine that left no build has most likely crashed, so it only lies if it's told how.
+    (tactic, instead): (Tactic, Str) = match asked_for {
+      none => (:silent, "the liar is taken to be silent")
+      some(given) => (given, "the liar's list is taken to be empty")
     }
 
     warn("{failure.message()}; {instead}")
-    none
+    return (Frozen.of([]), tactic)
   }
+
+  (list, asked_for else :split)
 }
 
-// Only the liar's list can be none.
-fn read_lists(options: Options) -> [GlyphList?; builder_count] {
-  per_builder(id => if options.liar == id + 1 {
-    read_liars_build(options.builds[id], options.tactic)
-  } else {
-    some(read_build(options.builds[id]))
+// Reads the files in the builders' order. Returns their lists, and the liar if there is one.
+fn read_builds(options: Options) -> (Builds, Liar?) {
+  var lying: (BuilderId, Tactic)? = none
+  builds = per_builder(id => {
+    if options.liar != id + 1 { return read_build(options.builds[id]) }
+    (list, tactic) = read_liars_build(options.builds[id], options.tactic)
+    lying = (id, tactic)
+    list
   })
+
+  (builds, lying.map(((id, tactic)) => tactics.liar(id, tactic, builds, options.seed)))
 }
 
-fn print(text: Str) {
-  claim if succeeds { io.printed() == text.bytes }
-  claim if succeeds { io.with_stdout returned _ }
-
-  io.with_stdout(add => add(text)) catch e {
-    fail Failure.write_failed("the output is incomplete: {e.text()}")
-  }
+spec fn has_valid_builds(run: Run) -> Bool {
+  every builder in run.builders { glyphs.has_unique_names(builder.built) }
 }
 
-// Returns the exit code.
-fn hold_vote(options: Options) -> u8 {
-  claim never uses files except [files.read]
+// Sets up the vote that the options ask for, and runs it.
+fn hold_vote(options: Options) -> Run {
   claim simulation.run.calls.size <= 1
+  claim if succeeds { simulation.run returned result and has_valid_builds(result) }
 
   // The liar can't call off the vote. Only an honest builder's file can.
   claim simulation.run called
@@ -149,32 +151,63 @@ fn hold_vote(options: Options) -> u8 {
     }
   }
 
+  (builds, liar) = read_builds(options)
+  threshold: Threshold = if options.majority { :majority } else { :quorum }
+  simulation.run(builds, liar, options.seed, threshold)
+}
+
+fn print(text: Str) {
+  claim if succeeds { io.printed() == text.bytes }
+  claim if succeeds { io.with_stdout returned _ }
+
+  io.with_stdout(add => add(text)) catch e {
+    fail Failure.write_failed("the output is incomplete: {e.text()}")
+  }
+}
+
+// The text is the run's audit if that was asked for, and otherwise its outcome.
+spec fn is_output(text: [u8], run: Run, options: Options) -> Bool {
+  if options.audit {
+    text == audit.of(run, options.show else default_show)
+  } else {
+    report.is_outcome(text, run)
+  }
+}
+
+// Chooses what goes on standard output.
+fn output_of(run: Run, options: Options) -> Text {
+  proved require has_valid_builds(run)
+  claim is_output(result, run, options)
+
+  if options.audit { audit.of(run, options.show else default_show) } else { report.outcome(run) }
+}
+
+fn exit_code_of(run: Run) -> u8 {
+  if run.release() is none { 1 } else { 0 }
+}
+
+// Does all that a valid command line asks for, and returns the exit code.
+fn vote_and_print(options: Options) -> u8 {
+  claim never uses files except [files.read]
+
+  // There's just one vote, and it's the one that `hold_vote` sets up from these options.
+  claim never uses simulation.run except [hold_vote]
+  claim hold_vote.calls.size == 1 and hold_vote(options) called
+
   // All that's printed is that vote's outcome or its audit, and the exit code is 0 only for a
   // release.
   claim if succeeds {
     any simulation.run returned run {
       io.printed() is some(text)
-        and (if options.audit {
-          text == audit.of(run, options.show else default_show)
-        } else {
-          report.is_outcome(text, run)
-        })
+        and is_output(text, run, options)
         and result == if run.release() is none { 1 } else { 0 }
     }
   }
 
-  lists = read_lists(options)
-  builds: Builds = per_builder(id => lists[id] else Frozen.of([]))
-
-  // A machine that left no build has most likely crashed, so it only lies if it's told how.
-  tactic = options.tactic else if lists.has(none) { :silent } else { :split }
-  liar = options.liar.map(number => tactics.liar(number - 1, tactic, builds, options.seed))
-  threshold: Threshold = if options.majority { :majority } else { :quorum }
-  run = simulation.run(builds, liar, options.seed, threshold)
+  run = hold_vote(options)
   if options.trace { io.print_error(trace.of(run)) }
-  max_shown = options.show else default_show
-  print(if options.audit { audit.of(run, max_shown) } else { report.outcome(run) })
-  exit_with(if run.release() is none { 1 } else { 0 }, report.verdict(run))
+  print(output_of(run, options))
+  exit_with(exit_code_of(run), report.verdict(run))
 }
 
 fn warn(message: Str) { Log.line("fontvote: {system.unquoted_line(message)}") }
@@ -200,10 +233,10 @@ fn print_help(lines: [LogLine]) -> u8 {
 
 fn main() -> u8 {
   // Only the vote prints anything but help, and its exit code is the command's.
-  claim never uses Stdout except [hold_vote, print_help, cli.read, cli.report]
-  claim hold_vote.calls.size == 1 - cli.report.calls.size - print_help.calls.size
-  claim every hold_vote returned code { result == code }
-  claim if hold_vote failed _ { result >= 2 }
+  claim never uses Stdout except [vote_and_print, print_help, cli.read, cli.report]
+  claim vote_and_print.calls.size == 1 - cli.report.calls.size - print_help.calls.size
+  claim every vote_and_print returned code { result == code }
+  claim if vote_and_print failed _ { result >= 2 }
 
   // Unless the command line is refused, the exit code is 0 or 1 only once `print` has written what
   // was asked for, and 3 if it couldn't. No library prints help and quits with a code of its own.
@@ -217,5 +250,5 @@ fn main() -> u8 {
     return if stop.reason is :help { print_help(stop.help) } else { cli.report(stop) }
   }
 
-  hold_vote(options) catch failure { report_failure(failure) }
+  vote_and_print(options) catch failure { report_failure(failure) }
 }
