@@ -19,7 +19,7 @@ pub spec fn Setup.support(self, list: GlyphList?) -> Int {
 
 // The number of matching builds that are enough.
 spec fn Setup.enough(self) -> Int {
-  if @threshold is :majority { 3 } else { 4 }
+  if @threshold is :relaxed { 3 } else { 4 }
 }
 
 // Enough honest builders built the same list, so it has to be published.
@@ -27,8 +27,8 @@ pub spec fn Setup.is_sure(self) -> Bool {
   any list in @builds { @support(list) >= @enough() }
 }
 
-// Enough builders built it, counting on the liar if there is one. By majority, two lists can be
-// popular, but not if a release is sure.
+// Enough builders built it, counting on the liar if there is one. With `--majority`, two lists
+// can be popular, but not if a release is sure.
 spec fn Setup.is_none_or_popular(self, list: GlyphList?) -> Bool {
   list is none or @support(list) >= if @liar is none { @enough() } else { @enough() - 1 }
 }

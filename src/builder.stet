@@ -6,18 +6,8 @@
 // phase king algorithm then settles that vote (Berman and Garay, 1989).
 import ./glyphs { GlyphList }
 import ./protocol {
-  builder_count, BuilderId, how_many, Inbox, Message, per_builder, Round, Threshold,
-}
-
-// All but one, which is the most that a builder can count on hearing from.
-const quorum = builder_count - 1
-
-// If one builder hears something from a quorum, every builder hears it from this many.
-const majority = quorum - 1
-
-pub table senders_needed(threshold: Threshold) -> Int {
-  :quorum   => quorum
-  :majority => majority
+  builder_count, BuilderId, how_many, Inbox, majority, Message, per_builder, quorum, Round,
+  Threshold,
 }
 
 pub type Builder {
@@ -32,7 +22,7 @@ pub type Builder {
 
 pub type Builders = [Builder; builder_count]
 
-pub fn Builder.new(id: BuilderId, built: GlyphList, threshold: Threshold = :quorum) -> Builder {
+pub fn Builder.new(id: BuilderId, built: GlyphList, threshold: Threshold) -> Builder {
   Builder { id, built, threshold }
 }
 
@@ -50,7 +40,7 @@ pub fn Builder.end_round(edit self, inbox: Inbox) {
   claim follows_rules(old self, inbox, self)
 
   match inbox.round {
-    :builds => @echo = backed_by(senders_needed(@threshold), built_lists(inbox))
+    :builds => @echo = backed_by(@threshold.senders_needed, built_lists(inbox))
     :echoes => {
       echoes = echoed_lists(inbox)
       @candidate = backed_by(majority, echoes)
@@ -112,7 +102,7 @@ spec fn is_pick(pick: GlyphList?, needed: Int, lists: Named) -> Bool {
 pub spec fn follows_rules(before: Builder, inbox: Inbox, after: Builder) -> Bool {
   match inbox.round {
     :builds => after == Builder { ..before, echo: after.echo }
-      and is_pick(after.echo, if before.threshold is :majority { 3 } else { 4 }, built_lists(inbox))
+      and is_pick(after.echo, if before.threshold is :relaxed { 3 } else { 4 }, built_lists(inbox))
     :echoes => {
       echoes = echoed_lists(inbox)
       after == Builder { ..before, candidate: after.candidate, vote: after.vote }

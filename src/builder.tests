@@ -26,14 +26,14 @@ fn inbox_of(round: Round, heard: Str) -> Inbox {
 }
 
 // The first builder, which built a list of its own, after it has heard one round.
-fn having_heard(round: Round, heard: Str, threshold: Threshold = :quorum) -> Builder {
+fn having_heard(round: Round, heard: Str, threshold: Threshold = :strict) -> Builder {
   var builder = Builder(0, Sample.short.list(), threshold)
   builder.end_round(inbox_of(round, heard))
   builder
 }
 
 test "a builder begins by sending what it built" {
-  expect Builder(0, good()).message(:builds) == :build(good())
+  expect Builder(0, good(), :strict).message(:builds) == :build(good())
 }
 
 test "a list that four builders built is echoed, whatever this one built" {
@@ -45,18 +45,18 @@ test "no list is echoed with fewer than four" {
     == :echo(none)
 }
 
-test "by majority, a list that three builders sent is echoed, and no list with fewer" {
-  expect having_heard(:builds, each("ggggg", "wgggg", "wwggg", "g.g.g"), :majority).message(:echoes)
+test "with --majority, a list that three builders sent is echoed, and no list with fewer" {
+  expect having_heard(:builds, each("ggggg", "wgggg", "wwggg", "g.g.g"), :relaxed).message(:echoes)
     == :echo(good())
-  expect having_heard(:builds, each("ggww.", "gg...", "ggG..", "....."), :majority).message(:echoes)
+  expect having_heard(:builds, each("ggww.", "gg...", "ggG..", "....."), :relaxed).message(:echoes)
     == :echo(none)
 }
 
-test "by majority, the later rounds go just as they do by quorum" {
+test "with --majority, the later rounds go just as they do without it" {
   round = each(rounds[1..])
   heard = each("GGGG.", "GGG00", "GG0WW", "yyyyn", "yyynn", "nnyyn", "nnnny")
-  expect having_heard(round, heard, :majority)
-    == Builder { ..having_heard(round, heard), threshold: :majority }
+  expect having_heard(round, heard, :relaxed)
+    == Builder { ..having_heard(round, heard), threshold: :relaxed }
 }
 
 test "four echoes make a candidate and a vote for it" {

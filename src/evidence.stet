@@ -1,8 +1,7 @@
 // What the honest builders can tell about each builder, from just the messages that counted for
 // them. Nothing here looks at what a builder was given to build, or at what the liar heard.
-import ./builder { senders_needed }
 import ./glyphs { GlyphList }
-import ./protocol { builder_count, BuilderId, how_many, Message, per_builder, Round }
+import ./protocol { builder_count, BuilderId, how_many, majority, Message, per_builder, Round }
 import ./simulation { RoundRecord, Run }
 
 // A list, and the builders that have it.
@@ -12,9 +11,6 @@ pub type Offense = silent | two_stories | false_echo
 
 // The rounds are counted from 0 here.
 pub data Charge { builder: BuilderId, offense: Offense, rounds: List<Size> }
-
-// By quorum, an honest builder echoes a list that four sent to it, and three of those are honest.
-const min_echo_holders = 3
 
 const everyone = per_builder(id => id)
 
@@ -53,8 +49,8 @@ pub fn holdings(run: Run) -> List<Holding> {
     found.push(Holding { list, builders, is_published: run.release() == list })
   }
 
-  // No list has more builders than a release, though by majority one can have as many. The sort is
-  // stable, so other ties stay in the order of their lowest builders.
+  // No list has more builders than a release, though with `--majority` one can have as many. The
+  // sort is stable, so other ties stay in the order of their lowest builders.
   found.sort_by(holding => (not holding.is_published, -holding.builders.size))
   proof honest_builders_have_their_builds(run)
   prove found.all_distinct(holding => holding.list)
@@ -143,19 +139,31 @@ fn is_guilty(sender: BuilderId, offense: Offense, record: RoundRecord, run: Run)
   }
 }
 
-// By majority, an honest builder has to echo a list that only two have, if the liar made it three
-// for that builder. That echo can't be called false, whoever sends it.
+// An echo is false if no majority has its list, unless the rules had an honest builder echo that
+// list too. That takes `--majority`, where the liar can be the third to send a list that two have.
 fn is_false_echo(list: GlyphList, run: Run) -> Bool {
   claim result == (holder_count(list, run) < 3 and not is_excused(list, run))
 
-  if holders_of(list, run).size >= min_echo_holders { return false }
-  if run.threshold is :quorum { return true }
+  holders = holders_of(list, run).size
+  if holders >= majority { return false }
+
+  // Comparing lists is slow, and only the liar can have sent this one without having it.
+  proof liar_is_one_more_sender(list, run)
+  is_within_reach = holders + 1 >= run.threshold.senders_needed
+  not (is_within_reach and met_threshold(list, run))
+}
+
+// Whether some honest builder got this list from enough builders in the first round to echo it.
+fn met_threshold(list: GlyphList, run: Run) -> Bool {
+  claim result == came_from(run.threshold.senders_needed, list, run)
+
   for receiver, inbox in run.history[0].inboxes {
+    if not run.is_honest(receiver) { continue }
     senders = inbox.messages.count(message => message == :build(list))
-    if run.is_honest(receiver) and senders >= senders_needed(:majority) { return false }
+    if senders >= run.threshold.senders_needed { return true }
   }
 
-  true
+  false
 }
 
 // Returns the message from this sender that counted, if any did, for each honest builder.
@@ -204,11 +212,19 @@ spec fn has_list(id: BuilderId, list: GlyphList, run: Run) -> Bool {
 
 spec fn holder_count(list: GlyphList, run: Run) -> Int { how_many(id => has_list(id, list, run)) }
 
-// The vote was by majority, and some honest builder got this list from three in the first round.
-spec fn is_excused(list: GlyphList, run: Run) -> Bool {
-  run.threshold is :majority and any receiver in 0..builder_count {
-    run.liar != receiver and run.history[0].inboxes[receiver].senders_of(list) >= 3
+// Some honest builder got this list from this many builders or more in the first round.
+spec fn came_from(count: Int, list: GlyphList, run: Run) -> Bool {
+  any receiver in 0..builder_count {
+    run.liar != receiver and run.history[0].inboxes[receiver].senders_of(list) >= count
   }
+}
+
+spec fn is_excused(list: GlyphList, run: Run) -> Bool {
+  run.threshold is :relaxed and came_from(3, list, run)
+}
+
+proof fn liar_is_one_more_sender(list: GlyphList, run: Run) {
+  claim not came_from(holder_count(list, run) + 2, list, run)
 }
 
 spec fn is_true(holding: Holding, run: Run) -> Bool {
@@ -282,7 +298,7 @@ spec fn is_charged_if_guilty(
 }
 
 // Everyone has the same message from an honest builder, and its echo is of a list that three honest
-// builders built, and so have. By majority, it's of a list that three sent to that builder.
+// builders built, and so have. With `--majority`, it's of a list that three sent to that builder.
 proof fn honest_builders_are_innocent(id: BuilderId, offense: Offense, index: Size, run: Run) {
   require index < run.history.size
   claim if run.is_honest(id) { not shows_offense(id, offense, run.history[index], run) }

@@ -11,7 +11,7 @@ fn run_lying(
   moves: List<Move>,
   liar: BuilderId = 0,
   samples: [Sample; 5] = [:good; 5],
-  threshold: Threshold = :quorum,
+  threshold: Threshold = :strict,
 ) -> Run {
   var all_moves = copy moves
   for round in rounds {
@@ -117,9 +117,9 @@ test "the liar is one of the three that make an echo true only if it has that li
 // Two honest builders built the short list and two the good one, so what the liar sends decides.
 const tied: [Sample; 5] = [:wider, :short, :short, :good, :good]
 
-fn tied_run(moves: List<Move>) -> Run { run_lying(moves, 0, tied, :majority) }
+fn tied_run(moves: List<Move>) -> Run { run_lying(moves, 0, tied, :relaxed) }
 
-test "by majority, an echo of a list that an honest builder got from three is never false" {
+test "with --majority, an echo of a list that an honest builder got from three is never false" {
   moves = tell(:builds, [1], :build(good()))
   expect tied_run(moves).builders[1].echo == good()
   expect charges_against(0, tied_run(moves)) == [(:two_stories, [0])]
@@ -129,7 +129,7 @@ test "by majority, an echo of a list that an honest builder got from three is ne
   expect charges_against(0, tied_run(moves + echoes)) == [(:two_stories, [0])]
 }
 
-test "by majority, any other echo of a list that two builders have is still false" {
+test "with --majority, any other echo of a list that two builders have is still false" {
   echoes = tell(:echoes, everyone, :echo(short()))
   expect charges_against(0, tied_run(echoes)) == [(:false_echo, [1])]
 
@@ -140,7 +140,7 @@ test "by majority, any other echo of a list that two builders have is still fals
     == [(:two_stories, [0]), (:false_echo, [1])]
 }
 
-test "by quorum, it's no excuse that an honest builder got the list from three" {
+test "without --majority, it's no excuse that an honest builder got the list from three" {
   moves = tell(:builds, [1], :build(good())) + tell(:echoes, everyone, :echo(good()))
   expect charges_against(0, run_lying(moves, 0, tied)) == [(:two_stories, [0]), (:false_echo, [1])]
 }

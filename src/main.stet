@@ -130,7 +130,7 @@ fn hold_vote(options: Options) -> Run {
     })
       and liar?.id == options.liar.map(number => number - 1)
       and seed == options.seed
-      and (threshold is :majority) == options.majority
+      and (threshold is :relaxed) == options.majority
   }
 
   // The liar's moves follow from the tactic, the builds and the seed, so an audit can't sway them.
@@ -152,7 +152,7 @@ fn hold_vote(options: Options) -> Run {
   }
 
   (builds, liar) = read_builds(options)
-  threshold: Threshold = if options.majority { :majority } else { :quorum }
+  threshold: Threshold = if options.majority { :relaxed } else { :strict }
   simulation.run(builds, liar, options.seed, threshold)
 }
 

@@ -821,7 +821,7 @@ test "the vote that's held is the one that the options ask for" (
   with_builds(() => {
     builds = per_builder(id => glyphs.parse(if id == 1 { stale } else { good }))
     run = run_of(builds, (number - 1, tactic), seed, threshold)
-    flag = if threshold is :majority { " --majority" } else { "" }
+    flag = if threshold is :relaxed { " --majority" } else { "" }
     options = "--liar {number} --tactic {tactic.name} --seed {seed} --trace{flag}"
     expect run_command("good stale good good good {options}") == CommandResult {
       exit_code: if run.release() is none { 1 } else { 0 },

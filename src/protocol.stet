@@ -1,4 +1,5 @@
-// What all the builders know beforehand: who takes part, the rounds and the messages.
+// What all the builders know beforehand: who takes part, the counts that they go by, the rounds and
+// the messages.
 import ./glyphs { GlyphList }
 
 // The phase king algorithm needs more than four builders for each liar.
@@ -17,8 +18,20 @@ pub spec fn how_many(test: fn(BuilderId) -> Bool) -> Int {
   Int(test(0)) + Int(test(1)) + Int(test(2)) + Int(test(3)) + Int(test(4))
 }
 
-// How many builders must send a list in the first round for a builder to echo it: four or three.
-pub type Threshold = quorum | majority
+// These two counts are the same in every vote. The rounds after the first use no others.
+
+// All but one, which is the most that a builder can count on hearing from.
+pub const quorum = builder_count - 1
+
+// If one builder hears something from a quorum, every builder hears it from this many.
+pub const majority = quorum - 1
+
+// This is the only number that `--majority` changes, which it does by choosing `relaxed`. It's how
+// many builders must send a list in the first round for a builder to echo it.
+pub table Threshold | senders_needed: Int | in_words: Str {
+  strict            | quorum              | "four"
+  relaxed           | majority            | "three"
+}
 
 // There's one more king than there are liars, so at least one of them is honest.
 pub type King = BuilderId where it < 2

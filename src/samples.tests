@@ -41,7 +41,7 @@ pub fn run_of(
   builds: Builds,
   liar: (BuilderId, Tactic)? = none,
   seed: Int = 0,
-  threshold: Threshold = :quorum,
+  threshold: Threshold = :strict,
 ) -> Run {
   lying = liar.map(((id, tactic)) => tactics.liar(id, tactic, builds, seed))
   simulation.run(builds, lying, seed, threshold)
@@ -52,7 +52,7 @@ pub fn run_with_moves(
   builds: Builds,
   liar: BuilderId,
   moves: List<Move>,
-  threshold: Threshold = :quorum,
+  threshold: Threshold = :strict,
 ) -> Run {
   simulation.run(builds, Liar { id: liar, moves }, 0, threshold)
 }

@@ -57,9 +57,9 @@ pub type Run {
   // An honest builder echoes only a list that three sent to it.
   claim are_echoes_founded(@history, @liar)
 
-  // At least three honest builders built a release, or by majority at least two.
+  // At least three honest builders built a release, or with `--majority` at least two.
   claim if @release() is some(list) {
-    @setup().support(list) >= if @threshold is :majority { 2 } else { 3 }
+    @setup().support(list) >= if @threshold is :relaxed { 2 } else { 3 }
   }
 
 pub spec fn Run.setup(self) -> Setup {
@@ -88,7 +88,7 @@ pub fn Run.release(self) -> GlyphList? {
 }
 
 // The seed chooses how long the honest builders' messages take.
-pub fn run(builds: Builds, liar: Liar?, seed: Int, threshold: Threshold = :quorum) -> Run {
+pub fn run(builds: Builds, liar: Liar?, seed: Int, threshold: Threshold) -> Run {
   spec setup = Setup { builds, liar: liar?.id, threshold }
   claim result.liar == liar?.id and result.threshold == threshold
 
@@ -112,24 +112,24 @@ pub fn run(builds: Builds, liar: Liar?, seed: Int, threshold: Threshold = :quoru
     if setup.support(list) >= 4 { result.release() == list }
   }
 
-  // By majority, so is any list that three of them built.
+  // With `--majority`, so is any list that three of them built.
   claim every list in builds {
-    if threshold is :majority and setup.support(list) >= 3 { result.release() == list }
+    if threshold is :relaxed and setup.support(list) >= 3 { result.release() == list }
   }
 
-  // A release is a list that an honest builder built. In fact, at least three did, or by majority
-  // at least two.
+  // A release is a list that an honest builder built. In fact, at least three did, or with
+  // `--majority` at least two.
   claim if result.release() is some(list) {
     any id in 0..builder_count { liar?.id != id and builds[id] == list }
   }
 
   claim if result.release() is some(list) {
-    setup.support(list) >= if threshold is :majority { 2 } else { 3 }
+    setup.support(list) >= if threshold is :relaxed { 2 } else { 3 }
   }
 
   // With no liar to tip the vote, it takes one more.
   claim if liar is none and result.release() is some(list) {
-    setup.support(list) >= if threshold is :majority { 3 } else { 4 }
+    setup.support(list) >= if threshold is :relaxed { 3 } else { 4 }
   }
 
   // A liar that sends nothing never helps two builders to a release.

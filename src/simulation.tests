@@ -8,16 +8,16 @@ fn releases(ended: Run) -> List<GlyphList?> {
 test "without a liar, it takes four matching builds to publish" (samples: [Sample; 5], seed: Int) {
   popular = samples.first_where(sample => samples.count(other => other == sample) >= 4)
   expected = popular.map(sample => sample.list())
-  expect releases(run(lists_of(samples), none, seed)) == List.filled(5, expected)
+  expect releases(run(lists_of(samples), none, seed, :strict)) == List.filled(5, expected)
 }
 
-test "by majority and without a liar, it takes three matching builds" (
+test "with --majority and no liar, it takes three matching builds" (
   samples: [Sample; 5],
   seed: Int,
 ) {
   popular = samples.first_where(sample => samples.count(other => other == sample) >= 3)
   expected = popular.map(sample => sample.list())
-  expect releases(run(lists_of(samples), none, seed, :majority)) == List.filled(5, expected)
+  expect releases(run(lists_of(samples), none, seed, :relaxed)) == List.filled(5, expected)
 }
 
 test "a silent builder can't stop a release" {
@@ -56,7 +56,7 @@ test "a king that rules for a release can't invent one" {
   expect releases(close_run(moves)) == [none, none, none, none]
 }
 
-test "by majority, a liar can have honest builders back two lists, but not publish both" {
+test "with --majority, a liar can have honest builders back two lists, but not publish both" {
   builds = lists_of([:good, :good, :good, :wider, :wider])
   wider = Sample.wider.list()
   var moves = tell(:builds, [1, 2], :build(good()))
@@ -65,7 +65,7 @@ test "by majority, a liar can have honest builders back two lists, but not publi
     + tell(:echoes, [3, 4], :echo(wider))
   for round in rounds[2..] { moves += tell(round, [1, 2, 3, 4], :vote(true)) }
 
-  ended = run_with_moves(builds, 0, moves, :majority)
+  ended = run_with_moves(builds, 0, moves, :relaxed)
   expect ended.builders[1].candidate == good() and ended.builders[4].candidate == wider
   expect releases(ended) == [none, none, none, none]
 }
@@ -112,7 +112,7 @@ test "the rules hold against any liar" (
   expect releases(ended) == List.filled(4, ended.release())
   if honest.all(list => list == honest[0]) { expect ended.release() == honest[0] }
   if ended.release() is some(list) { expect honest.has(list) }
-  if threshold is :majority and honest.count(list => list == good()) >= 3 {
+  if threshold is :relaxed and honest.count(list => list == good()) >= 3 {
     expect ended.release() == good()
   }
 }
@@ -127,7 +127,7 @@ test "a liar that tells the truth is heard as an honest builder is" (
 ) {
   builds = lists_of(samples)
   truthful = Liar { id: liar, moves: moves_for([[Choice.truth; 5]; 6], builds[liar]) }
-  expect run(builds, truthful, seed).history == run(builds, none, seed).history
+  expect run(builds, truthful, seed, :strict).history == run(builds, none, seed, :strict).history
 }
 
 test "a lie reaches only the builder that it's told to, in its own round" (

@@ -35,8 +35,7 @@ pub fn of(run: Run) -> Text {
 fn title(round: Round, threshold: Threshold) -> Text {
   match round {
     :builds => "everyone sends its build"
-    :echoes if threshold is :majority => "everyone echoes the list that three sent"
-    :echoes => "everyone echoes the list that four sent"
+    :echoes => "everyone echoes the list that {threshold.in_words} sent"
     :votes(_) => "everyone votes"
     :ruling(king) => "builder {king + 1} is king, and rules"
   }

@@ -96,7 +96,7 @@ fn letter_with(needed: Int, heard: [Text]) -> Text {
 fn follows_from(heard: [Text], round: Round, threshold: Threshold, conclusion: Str) -> Bool {
   ayes = heard.count(one => one == "yes")
   match round {
-    :builds if threshold is :majority => conclusion == "will echo {letter_with(3, heard)}"
+    :builds if threshold is :relaxed => conclusion == "will echo {letter_with(3, heard)}"
     :builds => conclusion == "will echo {letter_with(4, heard)}"
     :echoes => {
       vote = if letter_with(4, heard) == "none" { "no" } else { "yes" }
@@ -121,10 +121,10 @@ test "what each builder is shown to do follows from what it's shown to hear" (
   tactic = each(Tactic.all)
   threshold = each(Threshold.all)
 
-  // With one odd build, or two by majority, the liar's messages can make the difference.
+  // With one odd build, or two with --majority, the liar's messages can make the difference.
   var samples = [Sample.good; 5]
   samples[odd_one] = :short
-  if threshold is :majority { samples[(odd_one + 1) % 5] = :short }
+  if threshold is :relaxed { samples[(odd_one + 1) % 5] = :short }
   text = of(run_of(lists_of(samples), (liar, tactic), seed, threshold))
   sections = text.split_text("\n\n").list()
   for index, round in rounds {
