@@ -39,19 +39,20 @@ pub fn Builder.message(self, round: Round) -> Message? {
 pub fn Builder.end_round(edit self, inbox: Inbox) {
   claim follows_rules(old self, inbox, self)
 
+  heard = per_builder(sender => inbox.round.admit(inbox.messages[sender]))
   match inbox.round {
-    :builds => @echo = backed_by(@threshold.senders_needed, built_lists(inbox))
+    :builds => @echo = backed_by(@threshold.senders_needed, lists_in(heard))
     :echoes => {
-      echoes = echoed_lists(inbox)
+      echoes = lists_in(heard)
       @candidate = backed_by(majority, echoes)
       @vote = backed_by(quorum, echoes) is not none
     }
     :votes(_) => {
-      ayes = inbox.messages.count(is_yes)
+      ayes = heard.count(message => message == :vote(true))
       @vote = ayes >= majority
       @is_firm = max(ayes, builder_count - ayes) >= quorum
     }
-    :ruling(king) => if not @is_firm { @vote = is_yes(inbox.messages[king]) }
+    :ruling(king) => if not @is_firm { @vote = heard[king] == :vote(true) }
   }
 }
 
@@ -60,17 +61,15 @@ pub fn Builder.release(self) -> GlyphList? {
   if @vote { @candidate } else { none }
 }
 
-fn is_yes(message: Message?) -> Bool { message is some(:vote(true)) }
-
 // The list that each sender named, if any.
 type Named = [GlyphList?; builder_count]
 
-fn built_lists(inbox: Inbox) -> Named {
-  per_builder(sender => if inbox.messages[sender] is some(:build(list)) { list } else { none })
-}
-
-fn echoed_lists(inbox: Inbox) -> Named {
-  per_builder(sender => if inbox.messages[sender] is some(:echo(list)) { list } else { none })
+fn lists_in(heard: [Message?; builder_count]) -> Named {
+  per_builder(sender => match heard[sender] {
+    some(:build(list)) => list
+    some(:echo(list)) => list
+    some(:vote(_)) | none => none
+  })
 }
 
 // Returns a list that at least `needed` senders named.
@@ -84,7 +83,18 @@ fn backed_by(needed: Int, lists: Named) -> GlyphList? {
   none
 }
 
-// The rest of this file says what a round does to a builder, for the proof of agreement.
+// The rest of this file says what a round does to a builder, for the proof of agreement. It has its
+// own counts and its own reading of the messages, so that it checks the code above.
+
+spec fn is_yes(message: Message?) -> Bool { message is some(:vote(true)) }
+
+spec fn built_lists(inbox: Inbox) -> Named {
+  per_builder(sender => if inbox.messages[sender] is some(:build(list)) { list } else { none })
+}
+
+spec fn echoed_lists(inbox: Inbox) -> Named {
+  per_builder(sender => if inbox.messages[sender] is some(:echo(list)) { list } else { none })
+}
 
 spec fn backers(list: GlyphList?, lists: Named) -> Int {
   if list is none { 0 } else { how_many(sender => lists[sender] == list) }

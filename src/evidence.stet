@@ -1,7 +1,7 @@
 // What the honest builders can tell about each builder, from just the messages that counted for
 // them. Nothing here looks at what a builder was given to build, or at what the liar heard.
 import ./glyphs { GlyphList }
-import ./protocol { builder_count, BuilderId, how_many, majority, Message, per_builder, Round }
+import ./protocol { builder_count, BuilderId, how_many, majority, Message, per_builder }
 import ./simulation { RoundRecord, Run }
 
 // A list, and the builders that have it.
@@ -179,18 +179,8 @@ fn heard_from(sender: BuilderId, record: RoundRecord, run: Run) -> List<Message?
     }
   }
 
-  everyone.filter(id => run.is_honest(id)).map(receiver => {
-    message = try record.inboxes[receiver].messages[sender]
-    if is_right_kind(message, record.round) { message } else { none }
-  })
-}
-
-fn is_right_kind(message: Message, round: Round) -> Bool {
-  match round {
-    :builds => message is :build(_)
-    :echoes => message is :echo(_)
-    :votes(_) | :ruling(_) => message is :vote(_)
-  }
+  honest = everyone.filter(id => run.is_honest(id))
+  honest.map(receiver => record.round.admit(record.inboxes[receiver].messages[sender]))
 }
 
 // The rest of this file says what the evidence shows, and why it can't harm an honest builder.

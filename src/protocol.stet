@@ -46,6 +46,15 @@ pub type Message =
   | echo(GlyphList?)  // I heard this list from enough builders, or no list.
   | vote(Bool)        // Publish, or don't. From a king in its ruling, this is the tiebreaker.
 
+// Returns the message if it's of the kind that counts in this round, and otherwise none. The vote,
+// the trace and the audit have to agree on that, so all three ask here.
+pub fn Round.admit(self, message: Message?) -> Message? {
+  match (self, try message) {
+    (:builds, :build(_)) | (:echoes, :echo(_)) | (:votes(_) | :ruling(_), :vote(_)) => message
+    else => none
+  }
+}
+
 // What one builder heard in one round: at most one message from each builder, itself included.
 pub type Inbox { pub readonly round: Round, pub readonly messages: [Message?; builder_count] }
 

@@ -16,3 +16,15 @@ test "a message for another round is ignored, and doesn't use up its sender's tu
   inbox.receive(0, :echoes, no_list())
   expect inbox.messages[0] == no_list()
 }
+
+test "each round admits just its own kind of message" {
+  build: Message = :build(Frozen.of([]))
+  builds: List<Message?> = [build]
+  echoes: List<Message?> = [some_list(), no_list()]
+  votes: List<Message?> = [:vote(true), :vote(false)]
+  for index, admitted in [builds, echoes, votes, votes, votes, votes] {
+    for message in builds + echoes + votes + [none] {
+      expect rounds[index].admit(message) == if admitted.has(message) { message } else { none }
+    }
+  }
+}

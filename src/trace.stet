@@ -54,14 +54,13 @@ fn table_of(record: RoundRecord, run: Run, lists: [GlyphList]) -> Text {
 
 // A message of the wrong kind for its round counts for nothing, so it's set apart, as in (echo a).
 fn cell(message: Message?, round: Round, lists: [GlyphList]) -> Text {
-  match message else return "-" {
-    :build(list) if round is :builds => letter(list, lists)
-    :echo(list) if round is :echoes => letter(list, lists)
-    :vote(vote) if round is :votes(_) | :ruling(_) => yes_or_no(vote)
-    :build(list) => "(build {letter(list, lists)})"
-    :echo(list) => "(echo {letter(list, lists)})"
-    :vote(vote) => "(vote {yes_or_no(vote)})"
+  (kind, content): (Str, Text) = match message else return "-" {
+    :build(list) => ("build", letter(list, lists))
+    :echo(list) => ("echo", letter(list, lists))
+    :vote(vote) => ("vote", yes_or_no(vote))
   }
+
+  if round.admit(message) is none { "({kind} {content})" } else { content }
 }
 
 fn conclusion(builder: Builder, round: Round, lists: [GlyphList]) -> Text {
