@@ -1,9 +1,9 @@
 // Words the audit of a run: who built what, and who broke the rules.
 import ./changes { Change, Comparison }
 import ./evidence { Charge, Holding, Offense }
-import ./glyphs { Glyph, shown }
-import ./report { named }
+import ./glyphs { Glyph }
 import ./simulation { Run }
+import ./wording { named, shown }
 
 // The most glyphs to show for one style.
 pub type MaxShown = Int where it >= 0

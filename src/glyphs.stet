@@ -1,6 +1,7 @@
 // A build's list of glyphs, and the CSV that it's read from and printed as.
 import csv
 import system
+import ./wording { shown }
 
 // How far the pen moves after a glyph, in font units.
 pub type Width = Int where it >= 0
@@ -35,24 +36,6 @@ pub fn Problem.message(self) -> Text {
     :bad_outline => "an outline's label can't be blank or hold control characters"
     :repeated_name(name) => "the glyph {shown(name)} is listed twice"
   }
-}
-
-// Spells a name or a label for a person, so that no two look alike. Beyond ASCII, a character may
-// be invisible or have a twin, as the Latin, Greek and Cyrillic A do, so it's given by its number.
-pub fn shown(text: Str) -> Text {
-  has_padding = text.starts_with(" ") or text.ends_with(" ") or text.contains("  ")
-  if text.is_ascii() and not has_padding and not text.starts_with("\"") { return text }
-
-  var quoted = "\""
-  for char in text.chars {
-    match char {
-      '"' | '\\' => quoted.add("\\{char}")
-      ' '..='~' => quoted.push_char(char)
-      else => quoted.add("\\u\{{Int(char).hex(1)}\}")
-    }
-  }
-
-  quoted + "\""
 }
 
 // A release has its names and labels as they are, so they have to be safe to show.

@@ -1,9 +1,9 @@
 // Words the outcome of a run for the person who started it.
 import unicode
 import ./differences { Build, Difference, Differences }
-import ./glyphs { shown }
-import ./protocol { BuilderId }
+import ./glyphs
 import ./simulation { Run }
+import ./wording { named, numbers, shown }
 
 // A longer name sticks out of its column, so that it can't add its length to every row.
 const max_name_column = 80
@@ -90,10 +90,4 @@ fn table_of(found: [Difference]) -> Text {
   }
 
   text
-}
-
-fn numbers(builders: [BuilderId]) -> Text { builders.map(id => "{id + 1}").join(", ") }
-
-pub fn named(builders: [BuilderId]) -> Text {
-  "{if builders.size == 1 { "builder" } else { "builders" }} {numbers(builders)}"
 }

@@ -1,5 +1,5 @@
 import ./glyphs { Glyph, GlyphList }
-import ./protocol { per_builder }
+import ./protocol { BuilderId, per_builder }
 import ./samples { glyph, lists_of, run_of, Sample }
 import ./tables { cells_in }
 import ./tactics { Tactic }
