@@ -179,7 +179,7 @@ anything at any time, not only by the tactics above. They hold with `--majority`
 - If writing that output or the help is reported to have failed, the exit code is 3. That a full disk
   is reported, and the message, are only tested.
 
-**The report** (src/differences.stet and src/report.stet). With no release, the honest builders'
+**The report** (src/report/differences.stet and src/report/report.stet). With no release, the honest builders'
 lists are compared, and at least one difference is always found.
 
 - It finds every glyph that they built differently, and no other, with each version and just the
@@ -187,7 +187,7 @@ lists are compared, and at least one difference is always found.
 - If the glyphs that all of them have aren't in one order, it finds the first place where the orders
   part, and who has which glyph there. Each such glyph really is out of order.
 
-**The audit** (src/evidence.stet, src/changes.stet and src/main.stet), whatever the liar sends.
+**The audit** (src/audit/evidence.stet, src/audit/changes.stet and src/main.stet), whatever the liar sends.
 
 - Asking for one doesn't change the vote.
 - An honest builder is never charged, and is under the list that it built and no other.

@@ -3,10 +3,10 @@ import cli
 import io
 import system
 import tasks { Exit }
-import ./audit
+import ./audit/audit
 import ./glyphs { GlyphList }
 import ./protocol { builder_count, BuilderId, per_builder, Threshold }
-import ./report
+import ./report/report
 import ./simulation { Builds, Liar, Run }
 import ./tactics { Tactic }
 import ./trace

@@ -1,9 +1,9 @@
 // Words the outcome of a run for the person who started it.
 import unicode
 import ./differences { Build, Difference, Differences }
-import ./glyphs
-import ./simulation { Run }
-import ./wording { named, numbers, shown }
+import ../glyphs
+import ../simulation { Run }
+import ../wording { named, numbers, shown }
 
 // A longer name sticks out of its column, so that it can't add its length to every row.
 const max_name_column = 80

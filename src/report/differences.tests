@@ -1,4 +1,4 @@
-import ./samples { glyph, Sample }
+import ../samples { glyph, Sample }
 
 fn builds_of(lists: [GlyphList]) -> List<Build> {
   List.filled_by(lists.size, builder => Build { builder, list: lists[builder] })

@@ -1,8 +1,8 @@
 // Finds where some builds differ, to explain why there's no release.
-part comparison
+part differences_proof
 
-import ./glyphs { Glyph, GlyphList, has_unique_names }
-import ./protocol { builder_count, BuilderId }
+import ../glyphs { Glyph, GlyphList, has_unique_names }
+import ../protocol { builder_count, BuilderId }
 
 pub data Build { builder: BuilderId, list: GlyphList }
 

@@ -1,11 +1,11 @@
 // Compares one list with the first list of an audit.
-import ./glyphs { Glyph, GlyphList }
+import ../glyphs { Glyph, GlyphList }
 
 pub type Kind = changed(expected: Glyph, found: Glyph) | missing | extra
 
 pub data Change { name: Text, kind: Kind }
 
-pub data Comparison {
+pub data Changes {
   by_style: Map<Text?, List<Change>>,  // In the order of each style's first change.
   moved: Size,  // The fewest moves that put the glyphs that both lists have in the first's order.
 }
@@ -13,7 +13,7 @@ pub data Comparison {
 // Where each glyph is in a list, in the list's order.
 type Places = Map<Text, Size>
 
-pub fn compare(first: GlyphList, other: GlyphList) -> Comparison {
+pub fn compare(first: GlyphList, other: GlyphList) -> Changes {
   // Each glyph that differs is counted once, under its own style, and no other glyph is counted.
   claim every name: Text {
     times_counted(name, result.by_style) == Int(glyph_in(first, name) != glyph_in(other, name))
@@ -38,7 +38,7 @@ pub fn compare(first: GlyphList, other: GlyphList) -> Comparison {
     )
   }
 
-  Comparison {
+  Changes {
     by_style,
     moved: moves_to_sort(other_places.filter_map((name, _) => first_places.get(name))),
   }

@@ -1,7 +1,7 @@
-import ./protocol { rounds, Threshold }
-import ./samples { good, lists_of, run_of, run_with_moves, Sample, tell }
-import ./simulation { Move }
-import ./tactics { Tactic }
+import ../protocol { rounds, Threshold }
+import ../samples { good, lists_of, run_of, run_with_moves, Sample, tell }
+import ../simulation { Move }
+import ../tactics { Tactic }
 
 fn short() -> GlyphList { Sample.short.list() }
 

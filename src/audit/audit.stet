@@ -1,9 +1,9 @@
 // Words the audit of a run: who built what, and who broke the rules.
-import ./changes { Change, Comparison }
+import ./changes { Change, Changes }
 import ./evidence { Charge, Holding, Offense }
-import ./glyphs { Glyph }
-import ./simulation { Run }
-import ./wording { named, shown }
+import ../glyphs { Glyph }
+import ../simulation { Run }
+import ../wording { named, shown }
 
 // The most glyphs to show for one style.
 pub type MaxShown = Int where it >= 0
@@ -29,9 +29,9 @@ fn heading(holding: Holding) -> Text {
   "{named(holding.builders)}: {size}{if holding.is_published { ", published" } else { "" }}\n"
 }
 
-fn in_words(comparison: Comparison, max_shown: MaxShown) -> Text {
+fn in_words(found: Changes, max_shown: MaxShown) -> Text {
   var text = ""
-  for style, group in comparison.by_style {
+  for style, group in found.by_style {
     text.add("  {style.map(name => shown(name)) else "no style"}: {tally(group)}\n")
     for change in group.first_items(max_shown) {
       text.add("    {shown(change.name)}: {description(change)}\n")
@@ -42,9 +42,7 @@ fn in_words(comparison: Comparison, max_shown: MaxShown) -> Text {
     }
   }
 
-  if comparison.moved > 0 {
-    text.add("  order: {comparison.moved.with_commas()} moved\n")
-  }
+  if found.moved > 0 { text.add("  order: {found.moved.with_commas()} moved\n") }
 
   text
 }

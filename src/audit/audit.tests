@@ -1,6 +1,6 @@
-import ./glyphs { GlyphList }
-import ./protocol { per_builder }
-import ./samples { glyph, run_of }
+import ../glyphs { GlyphList }
+import ../protocol { per_builder }
+import ../samples { glyph, run_of }
 
 // The lines under the last builder's list, when the other four built the first.
 fn differences(first: List<Glyph>, last: List<Glyph>, max_shown: Int = 5) -> List<Text> {

@@ -1,8 +1,8 @@
 // What the honest builders can tell about each builder, from just the messages that counted for
 // them. Nothing here looks at what a builder was given to build, or at what the liar heard.
-import ./glyphs { GlyphList }
-import ./protocol { builder_count, BuilderId, how_many, majority, Message, per_builder }
-import ./simulation { RoundRecord, Run }
+import ../glyphs { GlyphList }
+import ../protocol { builder_count, BuilderId, how_many, majority, Message, per_builder }
+import ../simulation { RoundRecord, Run }
 
 // A list, and the builders that have it.
 pub data Holding { list: GlyphList, builders: List<BuilderId>, is_published: Bool }

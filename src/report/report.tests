@@ -1,8 +1,8 @@
-import ./glyphs { Glyph, GlyphList }
-import ./protocol { BuilderId, per_builder }
-import ./samples { glyph, lists_of, run_of, Sample }
-import ./tables { cells_in }
-import ./tactics { Tactic }
+import ../glyphs { Glyph, GlyphList }
+import ../protocol { BuilderId, per_builder }
+import ../samples { glyph, lists_of, run_of, Sample }
+import ../tables { cells_in }
+import ../tactics { Tactic }
 
 test "the table says what each honest builder built, for just the glyphs that differed" (
   samples: [Sample; 5],
