@@ -44,7 +44,7 @@ fn is_printable(text: Str) -> Bool {
 }
 
 fn parse_glyph(row: [Text]) -> Glyph {
-  claim if succeeds { are_cells_of(row, result) }
+  claim if succeeds { is_row_of(row, result) }
 
   [name, digits, outline] = row else fail Problem.wrong_cell_count
   if not is_printable(name) { fail Problem.bad_name }
@@ -123,7 +123,7 @@ pub fn to_csv(list: GlyphList) -> Text {
   for at, glyph in list.value {
     // The rows so far are the header and the glyphs that are done.
     invariant has_written(writer, rows) and rows.size == at + 1 and rows[0] == header
-    invariant every done in 0..at { are_cells_of(rows[done + 1], list.value[done]) }
+    invariant every done in 0..at { is_row_of(rows[done + 1], list.value[done]) }
 
     row: List<Text> = [glyph.name, "{glyph.width}", glyph.outline]
     proof int_reads_back(glyph.width, 0)
@@ -173,13 +173,6 @@ spec fn is_row_of(cells: [List<u8>], glyph: Glyph) -> Bool {
 }
 
 // The rest of this file is for the proofs of `parse` and `to_csv`.
-
-spec fn are_cells_of(cells: [Text], glyph: Glyph) -> Bool {
-  cells.size == 3
-    and cells[0] == glyph.name
-    and parsed_int(cells[1]) == glyph.width
-    and cells[2] == glyph.outline
-}
 
 spec fn is_plain(writer: csv.Writer) -> Bool {
   not writer.escapes_formulas() and writer.separator_byte() == ','
