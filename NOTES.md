@@ -54,5 +54,3 @@ What's printed:
 - Every count in an audit has commas, as in `1,800 changed`, `and 1,795 more` and `1,200 moved`.
 - If a builder's first message for a round is of the wrong kind, the audit finds it silent in that
   round, even if one of the right kind follows in time. The vote didn't count that one either.
-- With `--majority`, whether an echo is false doesn't depend on who sends it. So a liar that counted
-  its own list as the third is charged, unless some honest builder also got that list from three.

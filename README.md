@@ -1,23 +1,31 @@
 # fontvote
 
-Five build machines agree on one font release, or on none, even if one of them lies or drops
-messages. `fontvote` takes each machine's list of glyphs, simulates their vote, and prints the
-release or the glyphs that differed.
+Before a foundry ships a font family, it builds the family on five machines and compares the results.
+`fontvote` takes each machine's list of glyphs and simulates a vote among the five, which it calls
+builders. They agree on one release, or on none, even if one of them lies or drops messages. The
+command prints the release, or else the glyphs that differed.
 
-## Running it
+## Running a vote
 
-Build it with `stet build`, which writes tmp/main. A build is a CSV file with the header
-`glyph,width,outline`, and demo/ has three. Give one file for each builder:
+A build is a CSV file with the header `glyph,width,outline`, and demo/ has three of them. From the
+project's top, run `stet build`, which writes the program to tmp/main. Then give it one file for each
+builder. Here four machines built the same list, and the fifth had a stale cache:
 
-    $ cd demo
-    $ ../tmp/main forged.csv good.csv good.csv good.csv good.csv --liar 1 --tactic forge
+    $ tmp/main demo/good.csv demo/good.csv demo/good.csv demo/good.csv demo/stale.csv
     glyph,width,outline
     Regular/space,250,blank
     Regular/A,640,9f2c41
-    …
-    fontvote: builders 2, 3, 4, 5 published 8 glyphs
+    Regular/g,530,77b0de
+    Regular/ampersand,710,c01a55
+    Bold/space,260,blank
+    Bold/A,690,4e81f3
+    Bold/g,575,d93a07
+    Bold/ampersand,765,2b6c9e
+    fontvote: builders 1, 2, 3, 4, 5 published 8 glyphs; builder 5 built another list
 
-    $ ../tmp/main good.csv good.csv good.csv stale.csv stale.csv
+It takes four matching builds to publish. With fewer, you get a report of how the builds differ:
+
+    $ tmp/main demo/good.csv demo/good.csv demo/good.csv demo/stale.csv demo/stale.csv
     glyph           builders    width  outline
     Bold/g          1, 2, 3       575  d93a07
     Bold/g          4, 5          570  5a1f88
@@ -25,21 +33,26 @@ Build it with `stet build`, which writes tmp/main. A build is a CSV file with th
     Bold/ampersand  4, 5      missing
     fontvote: builders 1, 2, 3, 4, 5 declined to publish
 
-The last line goes to standard error. The exit code is 0 for a release, 1 for none, 2 for a bad file
-or option, and 3 if the output couldn't be written. If its reader goes away, as with `| head`, it's 141.
+Lines that start with `fontvote:` go to standard error, so `> release.csv` saves just the release.
 
-**The vote shows that builds match, and not that they're whole.** Builds that are empty or cut short
-alike can be published. A file that doesn't end in a line break still counts, but gets a warning on
-standard error, once for each builder. A file that was cut just after a line break gets none.
+| Exit code | What it means |
+|-|-|
+| 0 | There's a release. |
+| 1 | There's no release. |
+| 2 | An option or an honest builder's file was refused, and no vote was held. |
+| 3 | The output couldn't be written. |
+| 102 | Memory ran out. |
+| 141 | The output's reader went away, as with `\| head`. |
 
-    fontvote: cut.csv: no line break at the end, so it may be cut short
+## Making one builder lie
 
-The files have no size limit, and are read whole before the timed rounds. So one that never ends holds
-up the run, and one that's too large for memory stops it with exit code 102, even if it's the liar's.
-A typical build takes about six times its size to read, and junk takes about that or less to refuse.
+`--liar N` makes one builder misbehave, and the other four are then the honest builders. The liar's
+file is the list that it wants published, and `--tactic` says how it goes about that. `--seed N` varies
+the delays and the liar's choices. Here a forger fails to get its own list published:
 
-`--liar N` makes one builder misbehave. Its file is the list that it wants published, and `--tactic`
-says how it goes about that. `--seed N` varies the delays and the liar's choices.
+    $ tmp/main demo/forged.csv demo/good.csv demo/good.csv demo/good.csv demo/good.csv \
+        --liar 1 --tactic forge > tmp/release.csv
+    fontvote: builders 2, 3, 4, 5 published 8 glyphs
 
 | Tactic | The liar |
 |-|-|
@@ -53,21 +66,19 @@ says how it goes about that. `--seed N` varies the delays and the liar's choices
 If several lists tie for the most honest builders, `split` backs its own if that's one of them, and
 otherwise the lowest builder's. That's so with `--majority` and without.
 
-`--trace` shows what each honest builder heard in each round. A message of the wrong kind counts for
-nothing, and is in parentheses. Here a lying king keeps the vote at two against two, until the honest
-king settles it:
-
-    $ ../tmp/main forged.csv good.csv good.csv good.csv stale.csv --liar 1 --trace
+`--trace` shows on standard error what each honest builder heard in each of the six rounds, which
+"How they agree" explains below. A message of the wrong kind counts for nothing, and is in parentheses.
+To watch a liar keep the vote at two against two until the last round, add `--trace` to the example
+under "Auditing a vote".
 
 ## When a machine has crashed
 
 Give the path where its build should have been, and name it with `--liar`. If the liar's file is
 missing or isn't a valid build, there's a warning, and the other four vote without it:
 
-    $ ../tmp/main nope.csv good.csv good.csv good.csv good.csv --liar 1
+    $ tmp/main nope.csv demo/good.csv demo/good.csv demo/good.csv demo/good.csv \
+        --liar 1 > tmp/release.csv
     fontvote: nope.csv: no such file or folder; the liar is taken to be silent
-    glyph,width,outline
-    …
     fontvote: builders 2, 3, 4, 5 published 8 glyphs
 
 If it may have left a valid file, even one of no glyphs, add `--tactic silent`, or it will lie by
@@ -78,18 +89,16 @@ If it may have left a valid file, even one of no glyphs, add `--tactic silent`, 
 A release is only sure if four honest builders built it. With `--majority`, three are enough, so one
 crashed machine and one stale cache don't hold up a nightly build. It goes with any other option.
 
-    $ ../tmp/main good.csv good.csv good.csv stale.csv stale.csv --majority
-    glyph,width,outline
-    Regular/space,250,blank
-    …
+    $ tmp/main demo/good.csv demo/good.csv demo/good.csv demo/stale.csv demo/stale.csv \
+        --majority > tmp/release.csv
     fontvote: builders 1, 2, 3, 4, 5 published 8 glyphs; builders 4, 5 built another list
 
 **Warning: with `--majority`, a liar can help two honest builders to a release.** A builder can't
 tell who's lying, so the liar's message counts as one of the three. If two honest machines have the
 same stale list, it can get that list published. Leave the option out for a retail release.
 
-    $ ../tmp/main good.csv good.csv stale.csv stale.csv stale.csv --liar 5 --tactic forge --majority
-    …
+    $ tmp/main demo/good.csv demo/good.csv demo/stale.csv demo/stale.csv demo/stale.csv \
+        --liar 5 --tactic forge --majority > tmp/release.csv
     fontvote: builders 1, 2, 3, 4 published 7 glyphs; builders 1, 2 built another list
 
 ## Auditing a vote
@@ -97,7 +106,8 @@ same stale list, it can get that list published. Leave the option out for a reta
 `--audit` holds the same vote, with the same exit code and standard error. In place of the release or
 the report, it prints who built what and who broke the rules:
 
-    $ ../tmp/main forged.csv good.csv good.csv good.csv stale.csv --liar 1 --audit
+    $ tmp/main demo/forged.csv demo/good.csv demo/good.csv demo/good.csv demo/stale.csv \
+        --liar 1 --audit
     builders 2, 3, 4: 8 glyphs, published
     builder 5: 7 glyphs
       Bold/: 1 changed, 1 missing, 0 extra
@@ -133,11 +143,37 @@ king. One round may earn several charges. With none at all, the line is `no misc
 | `two stories` | Two honest builders got messages from it that counted, and differed. |
 | `false echo` | In round 2, an honest builder got from it an echo of a list that fewer than three builders have. With `--majority`, it isn't false if some honest builder got that list from three builders in round 1. |
 
+## Limits
+
+**The vote shows that builds match, and not that they're whole.** Builds that are empty or cut short
+alike can be published. A file that doesn't end in a line break still counts, but gets this warning,
+once for each builder. A file that was cut just after a line break gets none.
+
+    fontvote: cut.csv: no line break at the end, so it may be cut short
+
+**A false echo isn't always a lie.** With `--majority`, when the honest builders are two against two,
+a machine that only drops or delays messages can be charged with one. It counted its own list as the
+third and echoed it, as the rules say, but no honest builder got that list from it in time.
+
+**The files have no size limit,** and are read whole before the timed rounds. So one that never ends
+holds up the run, and one that's too large for memory stops it, even if it's the liar's. A typical
+build takes about six times its size to read, and junk takes about that or less to refuse.
+
+**A report can take far more than 400 MB.** These figures are for five builds of 262,140 glyphs each:
+
+| The run | What it takes |
+|-|-|
+| A release, or a report like those in test/large.sh | Up to about 400 MB, and about a second |
+| A report in which all five builds differ in every width | 750 MB |
+| A report in which no name is shared | 1.1 GB |
+| An audit, even if the builds all differ or are shuffled | Up to about 500 MB, and about two seconds |
+
 ## How they agree
 
 There are six rounds of 100 simulated milliseconds. The network delivers an honest builder's message
 within its round, and nobody can send in another's name. Only a sender's first message for a round
-counts, and only if it's on time. src/builder.stet has the rules:
+counts, and only if it's on time. src/builder.stet has the rules, and src/protocol.stet has the
+numbers and says which kind of message counts in each round:
 
 | Round | Who sends what | What a builder then does |
 |-|-|-|
@@ -148,48 +184,100 @@ counts, and only if it's on time. src/builder.stet has the rules:
 
 At the end, it publishes its candidate if its vote is yes.
 
-## What's proved
+## What's proved, and what's only tested
 
-**The vote.** These are proved of the simulation itself, network included (`run` in
-src/simulation.stet). They hold for any five lists and any seed, with no liar or with one that sends
-anything at any time, not only by the tactics above. They hold with `--majority` and without.
+What's proved holds for every input, and `stet prove --thorough` checks it. What's only tested holds
+for the cases that `stet test --thorough --scripts` tries.
+
+The proofs rely on the claims of Stet's libraries, such as its definition of CSV. They don't rule out a
+crash outside the simulation, as in reading the files or writing the output.
+
+### The vote
+
+These are **proved** of the simulation itself, network included (`run` in src/simulation.stet). They
+hold for any five lists and any seed, with `--majority` and without. There may be no liar, or one that
+sends anything at any time, and not only by the tactics above.
 
 - The honest builders all publish the same list, or all decline.
-- If they all built the same list, it's published. So is any list that four honest builders built,
-  or three with `--majority`.
+- If they all built the same list, it's published.
 - A list that no honest builder built is never published.
-- A release was built by at least three honest builders, or four if there's no liar. With
-  `--majority`, it was built by at least two, or three if there's no liar or it sends nothing.
 - The vote doesn't change any builder's own list.
 - The simulation ends after six rounds, and doesn't crash, as long as memory doesn't run out.
 
-**The release** (src/glyphs.stet and src/main.stet).
+So are these counts of the honest builders that built a list:
 
-- The vote is on the five files, in order, and follows `--liar`, `--tactic`, `--seed` and `--majority`.
-  Reading those options from the command line is only tested.
+| | Without `--majority` | With it |
+|-|-|-|
+| A list is sure to be published if it has | 4 | 3 |
+| Every release has at least | 3 | 2 |
+| With no liar, every release has at least | 4 | 3 |
+| With a liar that sends nothing, every release has at least | 3 | 3 |
+
+These are **only tested:**
+
+- Each tactic does what its table says. "About half" is 40% to 60% of 400 seeds, for each message. The
+  list that `split` backs is checked on every way that five builds can match.
+- The liar's messages arrive as it sent them, and only the first one on time counts.
+- The trace is laid out rightly, and each row follows from the messages that it shows.
+
+### The files and the options
+
+These are **proved** (src/glyphs.stet and src/main.stet):
+
 - A file that's accepted is read as just the glyphs that its CSV spells, and has no name twice.
-- The vote is held unless the options or an honest builder's file are refused. A liar's file that's
-  refused counts as an empty list.
-- If the liar's file is refused or missing and there's no `--tactic`, the vote is that of `silent`: the
-  liar sends nothing, and a release was built by at least three honest builders.
+- The vote is held unless the options or an honest builder's file are refused.
+- The vote is on the five files, in order, and follows `--liar`, `--tactic`, `--seed` and `--majority`.
+- If the liar's file is refused or missing, it counts as an empty list. With no `--tactic`, that liar
+  sends nothing, and a release was built by at least three honest builders.
+
+These are **only tested:**
+
+- The options are read rightly from the command line.
+- A valid file is accepted, and a bad one is refused with a message that says why.
+- There's a warning for a liar with no valid file, and for a file with no line break at its end.
+- Junk takes little memory to refuse. 1 MB of it, starting on the first line, the second or halfway
+  down, has to fit in the 8 MB that a valid build of that size is given.
+- Large builds work. The largest valid ones in the tests have 262,140 glyphs each.
+
+### The release and the exit code
+
+These are **proved** (src/glyphs.stet and src/main.stet):
+
 - Without `--audit`, if the vote ends in a release and the exit code is 0, all that's on standard
-  output is valid CSV of that list, with no glyph lost, added, moved or changed.
-- A vote gives exit code 0 only for a release, and 1 only for a decline, and only once the release,
-  the report or the audit that was asked for has been printed.
-- If writing that output or the help is reported to have failed, the exit code is 3. That a full disk
-  is reported, and the message, are only tested.
+  output is valid CSV of that list. No glyph is lost, added, moved or changed.
+- A vote gives exit code 0 only for a release, and 1 only for a decline. It gives neither until the
+  release, the report or the audit has been printed.
+- If writing that output or the help is reported to have failed, the exit code is 3.
 
-**The report** (src/report/differences.stet and src/report/report.stet). With no release, the honest builders'
-lists are compared, and at least one difference is always found.
+These are **only tested:**
 
+- A release has LF line endings, and no needless quotes or zeros.
+- The last line says rightly who published or declined, and who built another list.
+- A full disk is reported as a failed write, with a message.
+
+### The report
+
+With no release, the honest builders' lists are compared. What the report finds is **proved**
+(src/report/):
+
+- It always finds at least one difference.
 - It finds every glyph that they built differently, and no other, with each version and just the
   builders that built it.
 - If the glyphs that all of them have aren't in one order, it finds the first place where the orders
   part, and who has which glyph there. Each such glyph really is out of order.
 
-**The audit** (src/audit/evidence.stet, src/audit/changes.stet and src/main.stet), whatever the liar sends.
+What it prints is **only tested:**
 
-- Asking for one doesn't change the vote.
+- The text shows all that was found, with the right layout. The order of its rows is compared with a
+  plain model, on four builds and on five.
+- Each name and label is spelled in visible ASCII, and quoted so that it fits no other.
+- The report's size is in proportion to the builds'.
+
+### The audit
+
+What the audit finds is **proved,** whatever the liar sends (src/audit/ and src/main.stet):
+
+- Asking for an audit doesn't change the vote.
 - An honest builder is never charged, and is under the list that it built and no other.
 - Each list that some builder has is found once, with just the builders that have it, going by the
   recorded messages.
@@ -198,36 +286,11 @@ lists are compared, and at least one difference is always found.
 - When two lists are compared, each glyph that differs is counted exactly once, and rightly as
   changed, missing or extra. No other glyph is counted. Glyphs are told apart by their names.
 
-**Where the proofs stop.**
+The rest is **only tested:**
 
-- They cover what the report and the audit find. That the printed text shows all of it, and shows it
-  rightly, is only tested.
-- The honest builders' messages are proved to be recorded as they were sent. For the liar's, that's only
-  tested, and both its list and its charges depend on it.
-- They don't rule out a crash outside the simulation, as in reading the files or writing the output.
-- They rely on the claims of Stet's libraries, such as its definition of CSV.
-
-## What's only tested
-
-- That a valid file is accepted, which files are refused, and the messages that say why.
-- The warnings, of a liar with no valid file and of a file with no line break at its end.
-- Reading the options.
-- The report's layout and quoting, the last line, and the trace. The order of the report's rows is
-  compared with a plain model, on four builds and on five.
-- That the report spells each name and label in visible ASCII, in a way that fits no other, and that
-  its size is in proportion to the builds'.
-- The audit's text: that each later list is compared with the first, the totals on each style's line,
-  `--show`, the quoting, and the order of the lists and the charges.
-- Each glyph's style, the order of the groups and their glyphs, and the number moved. These are
-  compared with plain models, and the number moved with a search of real moves on six glyphs.
-- That `--audit` leaves standard error as it was.
-- That each row of the trace follows from the messages that it shows.
-- That a release has LF line endings, and no needless quotes or zeros.
-- That each tactic does what the table says. "About half" is 40% to 60% of 400 seeds, for each
-  message. The list that `split` backs is checked on every way that five builds can match.
-- That the liar's messages arrive as it sent them, and that only the first one on time counts.
-- That junk takes little memory to refuse: 1 MB of it, starting on the first line, the second or
-  halfway down, has to fit in the 8 MB that a valid build of that size is given.
-- Size. The largest test of valid builds has 262,140 glyphs in each, and a vote on those takes about a
-  second and up to about 400 MB. An audit takes up to about two seconds and 500 MB, even if they all
-  differ or are shuffled.
+- The liar's messages are recorded as it sent them. Both its list and its charges depend on that.
+- The text shows all that was found, and compares each later list with the first. It has the right
+  totals, quoting and order of lists and charges, and it follows `--show`.
+- Each glyph's style, the order of the groups and their glyphs, and the number moved all match plain
+  models. The number moved also matches a search of real moves on six glyphs.
+- `--audit` leaves standard error as it was.
