@@ -159,6 +159,7 @@ fn hold_vote(options: Options) -> Run {
 fn print(text: Str) {
   claim if succeeds { io.printed() == text.bytes }
   claim if succeeds { io.with_stdout returned _ }
+  claim succeeds or fails Failure.write_failed(_)
 
   io.with_stdout(add => add(text)) catch e {
     fail Failure.write_failed("the output is incomplete: {e.text()}")
@@ -167,6 +168,8 @@ fn print(text: Str) {
 
 // The text is the run's audit if that was asked for, and otherwise its outcome.
 spec fn is_output(text: [u8], run: Run, options: Options) -> Bool {
+  opaque  // Only the proof of `output_of` has to look inside.
+
   if options.audit {
     text == audit.of(run, options.show else default_show)
   } else {
@@ -203,6 +206,9 @@ fn vote_and_print(options: Options) -> u8 {
         and result == if run.release() is none { 1 } else { 0 }
     }
   }
+
+  // Output that's lost is never taken for a bad file.
+  claim if print failed _ { fails Failure.write_failed(_) }
 
   run = hold_vote(options)
   if options.trace { io.print_error(trace.of(run)) }
